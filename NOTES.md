@@ -1,0 +1,18 @@
+# Notes
+
+## Open questions
+- **Is an unknown addition refused?** The spec only says so of the base. Here it is refused too,
+  since its oxides can't be reported and the name may be a slip. A stain with no published analysis
+  can be declared as an ingredient with no oxides.
+- **What if an analysis doesn't total 100%?** Published ones seldom do, and some are partial. It's
+  used as given, and never rescaled or refused.
+
+## Rules that must always hold
+1. The fluxes in my unity formula total exactly one mole.
+2. Every oxide is in its true proportion: its weight after firing, divided by its molar mass.
+3. Ignition loss is counted exactly once. Raw percentages already allow for it, fired ones don't,
+   and an ingredient that doesn't say which it has is refused.
+4. An addition is reported by itself, and never shifts my base ratios, even if it holds a flux.
+5. A base with no flux, or with an ingredient that isn't known, is refused with the reason. Nothing
+   in my recipe is skipped or guessed at.
+6. The number that I read is the exact answer, rounded once.
