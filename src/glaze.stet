@@ -1,0 +1,174 @@
+// Converts a glaze recipe into its unity formula: the moles of each oxide that firing leaves,
+// scaled so that the fluxes total one.
+import big { Integer }
+import ./catalog { Catalog, Weight, oxide_left }
+import ./fraction { Fraction }
+import ./moles { OxideList, mole_scale, moles_per_weight }
+
+// A line of a recipe. The weight is of the raw ingredient.
+pub data Portion { ingredient: Text, weight: Weight }
+
+// How many moles of an oxide there are for each mole of flux in the base.
+pub data Amount { oxide: Text, is_flux: Bool, moles: Fraction }
+
+pub type Refusal =
+  | unknown_ingredient(ingredient: Text)
+  | unknown_oxide(ingredient: Text, oxide: Text)
+  | no_flux
+
+pub Refusal is Shown {
+  fn text(self) -> Text {
+    match self {
+      :unknown_ingredient(ingredient) => "unknown ingredient \"{ingredient}\""
+      :unknown_oxide(ingredient, oxide) =>
+        "\"{ingredient}\" lists the oxide \"{oxide}\", which has no molar mass"
+      :no_flux => "the base recipe has no flux, so it can't be scaled to one mole of flux"
+    }
+  }
+}
+
+// Returns an amount for each oxide in the catalog, in its order, even if there's none of it.
+pub fn unity_formula(catalog: Catalog, base: [Portion]) -> List<Amount> {
+  claim succeeds == (is_known(catalog, base) and has_flux(catalog, base))
+  claim if is_known(catalog, base) and not has_flux(catalog, base) { fails Refusal.no_flux }
+  claim if succeeds { fluxes_total_one(result) }
+  claim if succeeds { is_in_proportion(catalog, base, result) }
+
+  check_known(catalog, base)
+  oxides = catalog.oxides.entry_list()
+  moles = moles_in(catalog, base, oxides, moles_per_weight(oxides))
+  flux = total_flux(oxides, moles)
+  if flux.is_zero() { fail Refusal.no_flux }
+  per_mole_of_flux(oxides, moles, flux)
+}
+
+// The catalog has each of the ingredients, and each oxide that they list.
+pub spec fn is_known(catalog: Catalog, portions: [Portion]) -> Bool {
+  every portion in portions {
+    catalog.ingredients.get(portion.ingredient) is some(ingredient)
+      and every oxide, _ in ingredient.percentages { catalog.oxides.has(oxide) }
+  }
+}
+
+// The weight of an oxide that these portions leave after firing.
+pub spec fn weight_left(catalog: Catalog, portions: [Portion], oxide: Str) -> Int {
+  portions.sum(portion => {
+    if catalog.ingredients.get(portion.ingredient) is some(ingredient) {
+      oxide_left(ingredient, portion.weight, oxide)
+    } else {
+      0
+    }
+  })
+}
+
+pub spec fn has_flux(catalog: Catalog, base: [Portion]) -> Bool {
+  any oxide in catalog.oxides.entry_list() {
+    oxide.value.is_flux and weight_left(catalog, base, oxide.key) > 0
+  }
+}
+
+// The amounts share a denominator, and the numerators of the fluxes add up to it.
+pub spec fn fluxes_total_one(formula: [Amount]) -> Bool {
+  fluxes = formula.sum(amount => if amount.is_flux { amount.moles.numerator.value() } else { 0 })
+  every amount in formula { amount.moles.denominator.value() == fluxes }
+}
+
+// There's an amount for each oxide, and each numerator is that oxide's weight divided by its molar
+// mass, times one number that's the same for all.
+pub spec fn is_in_proportion(catalog: Catalog, portions: [Portion], amounts: [Amount]) -> Bool {
+  oxides = catalog.oxides.entry_list()
+  amounts.size == oxides.size and every i, amount in amounts {
+    amount.oxide == oxides[i].key
+      and amount.is_flux == oxides[i].value.is_flux
+      and amount.moles.numerator.value() * oxides[i].value.molar_mass.units
+        == weight_left(catalog, portions, oxides[i].key) * mole_scale(oxides)
+  }
+}
+
+fn check_known(catalog: Catalog, portions: [Portion]) {
+  claim succeeds == is_known(catalog, portions)
+
+  for portion in portions {
+    ingredient = catalog.ingredients.get(portion.ingredient)
+      else fail Refusal.unknown_ingredient(portion.ingredient)
+    for oxide, _ in ingredient.percentages {
+      if not catalog.oxides.has(oxide) { fail Refusal.unknown_oxide(portion.ingredient, oxide) }
+    }
+  }
+}
+
+fn oxide_weight(catalog: Catalog, portions: [Portion], oxide: Str) -> Integer {
+  claim result.value() == weight_left(catalog, portions, oxide) and result.value() >= 0
+
+  var total = Integer.from_int(0)
+  for at, portion in portions {
+    invariant total.value() == weight_left(catalog, portions[..at], oxide) and total.value() >= 0
+
+    ingredient = catalog.ingredients.get(portion.ingredient) else panic("the names were checked")
+    total = total.add(ingredient.oxide_weight(portion.weight, oxide))
+  }
+
+  total
+}
+
+// Returns the moles of each oxide, in the unit that `factors` give.
+fn moles_in(
+  catalog: Catalog,
+  portions: [Portion],
+  oxides: OxideList,
+  factors: [Integer],
+) -> List<Integer> {
+  require factors.size == oxides.size
+  claim result.size == oxides.size
+  claim every i, moles in result {
+    moles.value() == weight_left(catalog, portions, oxides[i].key) * factors[i].value()
+      and weight_left(catalog, portions, oxides[i].key) >= 0
+  }
+
+  List.filled_by(oxides.size, i => oxide_weight(catalog, portions, oxides[i].key).mul(factors[i]))
+}
+
+spec fn flux_moles(oxides: OxideList, moles: [Integer], count: Int) -> Int {
+  require count <= oxides.size == moles.size
+
+  range_list(0, count).sum(i => if oxides[i].value.is_flux { moles[i].value() } else { 0 })
+}
+
+fn total_flux(oxides: OxideList, moles: [Integer]) -> Integer {
+  require moles.size == oxides.size
+  proved require every count in moles { count.value() >= 0 }
+  claim result.value() == flux_moles(oxides, moles, oxides.size) and result.value() >= 0
+  claim (result.value() > 0)
+    == any i, oxide in oxides { oxide.value.is_flux and moles[i].value() > 0 }
+
+  var total = Integer.from_int(0)
+  for at, oxide in oxides {
+    invariant total.value() == flux_moles(oxides, moles, at) and total.value() >= 0
+    invariant (total.value() > 0)
+      == any i in 0..at { oxides[i].value.is_flux and moles[i].value() > 0 }
+
+    if oxide.value.is_flux { total = total.add(moles[at]) }
+  }
+
+  total
+}
+
+fn per_mole_of_flux(oxides: OxideList, moles: [Integer], flux: Integer) -> List<Amount> {
+  require moles.size == oxides.size
+  proved require flux.value() > 0 and every count in moles { count.value() >= 0 }
+  claim result.size == oxides.size
+  claim every i, amount in result {
+    amount.oxide == oxides[i].key
+      and amount.is_flux == oxides[i].value.is_flux
+      and amount.moles.numerator == moles[i]
+      and amount.moles.denominator == flux
+  }
+
+  List.filled_by(oxides.size, i => {
+    Amount {
+      oxide: oxides[i].key,
+      is_flux: oxides[i].value.is_flux,
+      moles: Fraction(moles[i], flux),
+    }
+  })
+}

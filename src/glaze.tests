@@ -1,0 +1,76 @@
+import ./catalog { Basis, Ingredient, Oxide, Percent }
+
+fn ingredient(basis: Basis, loss: Percent, percentages: List<(Text, Percent)>) -> Ingredient {
+  Ingredient { basis, loss, percentages: Map.of_pairs(percentages) }
+}
+
+// The molar masses are rounded so that the answers can be worked out by hand. 100 of whiting is a
+// mole of CaO, 258 of kaolin a mole of Al2O3 and two of SiO2, and 556 of feldspar is
+// K2O.Al2O3.6SiO2.
+fn studio() -> Catalog {
+  Catalog {
+    oxides: Map.of_pairs([
+      ("K2O", Oxide { molar_mass: 94, is_flux: true }),
+      ("CaO", Oxide { molar_mass: 56, is_flux: true }),
+      ("Al2O3", Oxide { molar_mass: 102, is_flux: false }),
+      ("SiO2", Oxide { molar_mass: 60, is_flux: false }),
+    ]),
+    ingredients: Map.of_pairs([
+      ("whiting", ingredient(:raw, 44, [("CaO", 56)])),
+      ("whiting, as fired", ingredient(:fired, 44, [("CaO", 100)])),
+      ("silica", ingredient(:raw, 0, [("SiO2", 100)])),
+      ("kaolin", ingredient(:raw, 13.953, [("Al2O3", 39.535), ("SiO2", 46.512)])),
+      ("feldspar", ingredient(:fired, 0, [("K2O", 16.906), ("Al2O3", 18.345), ("SiO2", 64.749)])),
+      ("gum", ingredient(:fired, 100, [("CaO", 100)])),
+      ("talc", ingredient(:raw, 5, [("SiO2", 63), ("MgO", 32)])),
+    ]),
+  }
+}
+
+fn portions(lines: List<(Text, Weight)>) -> List<Portion> {
+  lines.map(((ingredient, weight)) => Portion { ingredient, weight })
+}
+
+fn shown(amounts: [Amount]) -> Text {
+  amounts.map(amount => "{amount.oxide} {amount.moles.to_fixed(3)}").join(", ")
+}
+
+fn formula_of(lines: List<(Text, Weight)>) -> Text {
+  shown(unity_formula(studio(), portions(lines)))
+}
+
+test "Seger's cone 4 comes out as he gave it" {
+  expect formula_of([("feldspar", 166.8), ("whiting", 70), ("kaolin", 51.6), ("silica", 108)])
+    == "K2O 0.300, CaO 0.700, Al2O3 0.500, SiO2 4.000"
+}
+
+test "raw and fired analyses of one material give the same formula" {
+  expect formula_of([(each("whiting", "whiting, as fired"), 100), ("silica", 120)])
+    == "K2O 0.000, CaO 1.000, Al2O3 0.000, SiO2 2.000"
+}
+
+test "an ingredient that's listed twice counts twice" {
+  expect formula_of([("silica", 60), ("whiting", 100), ("silica", 120)])
+    == "K2O 0.000, CaO 1.000, Al2O3 0.000, SiO2 3.000"
+}
+
+test "the smallest and largest weights lose nothing" {
+  expect formula_of([("whiting", 0.000000001), ("silica", 9_000_000_000)])
+    == "K2O 0.000, CaO 1.000, Al2O3 0.000, SiO2 15000000000000000000.000"
+}
+
+test "a base with no flux is refused" {
+  expect formula_of([]) fails :no_flux
+  expect formula_of([("silica", 50), ("kaolin", 50)]) fails :no_flux
+  expect formula_of([("silica", 50), ("whiting", 0)]) fails :no_flux
+  expect formula_of([("silica", 50), ("gum", 50)]) fails :no_flux
+}
+
+test "an unknown name is refused, even if it weighs nothing" {
+  expect formula_of([("whiting", 1), ("flint", each(0, 1))]) fails :unknown_ingredient("flint")
+  expect formula_of([("whiting", 1), ("talc", 1)]) fails :unknown_oxide("talc", "MgO")
+}
+
+test "an unknown ingredient is the reason given, since it may be the missing flux" {
+  expect formula_of([("silica", 1), ("witing", 1)]) fails :unknown_ingredient("witing")
+}
