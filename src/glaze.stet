@@ -8,8 +8,16 @@ import ./moles { OxideList, mole_scale, moles_per_weight }
 // A line of a recipe. The weight is of the raw ingredient.
 pub data Portion { ingredient: Text, weight: Weight }
 
+// Additions, such as colorants, are kept apart from the base.
+pub data Recipe { base: List<Portion>, additions: List<Portion> = [] }
+
 // How many moles of an oxide there are for each mole of flux in the base.
 pub data Amount { oxide: Text, is_flux: Bool, moles: Fraction }
+
+// What one addition brings to the glaze, on the same scale as the base's formula.
+pub data Addition { portion: Portion, amounts: List<Amount> }
+
+pub data Conversion { formula: List<Amount>, additions: List<Addition> }
 
 pub type Refusal =
   | unknown_ingredient(ingredient: Text)
@@ -24,6 +32,41 @@ pub Refusal is Shown {
         "\"{ingredient}\" lists the oxide \"{oxide}\", which has no molar mass"
       :no_flux => "the base recipe has no flux, so it can't be scaled to one mole of flux"
     }
+  }
+}
+
+// Returns the base's unity formula, and beside it what each addition brings.
+pub fn convert(catalog: Catalog, recipe: Recipe) -> Conversion {
+  claim succeeds
+    == (is_known(catalog, recipe.base)
+      and has_flux(catalog, recipe.base)
+      and is_known(catalog, recipe.additions))
+  claim if succeeds { result.formula == unity_formula(catalog, recipe.base) }
+  claim if succeeds { result.additions.size == recipe.additions.size }
+  claim if succeeds {
+    every i, addition in result.additions {
+      addition.portion == recipe.additions[i]
+        and is_in_proportion(catalog, [addition.portion], addition.amounts)
+        and is_over(addition.amounts, result.formula[0].moles.denominator)
+    }
+  }
+
+  formula = unity_formula(catalog, recipe.base)
+  check_known(catalog, recipe.additions)
+  flux = formula[0].moles.denominator  // Every amount is a fraction of the base's flux.
+  additions = recipe.additions.map(portion => {
+    Addition { portion, amounts: amounts_added(catalog, portion, flux) }
+  })
+
+  Conversion { formula, additions }
+}
+
+// Whatever is added, and however much of it, the base's ratios stay as they were.
+pub proof fn additions_never_shift_the_base(catalog: Catalog, one: Recipe, other: Recipe) {
+  require one.base == other.base
+
+  claim if convert(catalog, one) returns first and convert(catalog, other) returns second {
+    first.formula == second.formula
   }
 }
 
@@ -83,6 +126,18 @@ pub spec fn is_in_proportion(catalog: Catalog, portions: [Portion], amounts: [Am
       and amount.moles.numerator.value() * oxides[i].value.molar_mass.units
         == weight_left(catalog, portions, oxides[i].key) * mole_scale(oxides)
   }
+}
+
+pub spec fn is_over(amounts: [Amount], denominator: Integer) -> Bool {
+  every amount in amounts { amount.moles.denominator == denominator }
+}
+
+fn amounts_added(catalog: Catalog, addition: Portion, flux: Integer) -> List<Amount> {
+  proved require flux.value() > 0
+  claim is_in_proportion(catalog, [addition], result) and is_over(result, flux)
+
+  oxides = catalog.oxides.entry_list()
+  per_mole_of_flux(oxides, moles_in(catalog, [addition], oxides, moles_per_weight(oxides)), flux)
 }
 
 fn check_known(catalog: Catalog, portions: [Portion]) {

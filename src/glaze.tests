@@ -74,3 +74,49 @@ test "an unknown name is refused, even if it weighs nothing" {
 test "an unknown ingredient is the reason given, since it may be the missing flux" {
   expect formula_of([("silica", 1), ("witing", 1)]) fails :unknown_ingredient("witing")
 }
+
+fn lime_glaze_with(additions: List<(Text, Weight)>) -> Conversion {
+  base = portions([("whiting", 200), ("silica", 240)])
+  convert(studio(), Recipe { base, additions: portions(additions) })
+}
+
+test "each addition is reported for one mole of the base's flux, with its loss counted" {
+  glaze = lime_glaze_with([("whiting, as fired", 50), ("silica", 12)])
+  expect shown(glaze.formula) == "K2O 0.000, CaO 1.000, Al2O3 0.000, SiO2 2.000"
+  expect glaze.additions.map(addition => shown(addition.amounts)) == [
+    "K2O 0.000, CaO 0.250, Al2O3 0.000, SiO2 0.000",
+    "K2O 0.000, CaO 0.000, Al2O3 0.000, SiO2 0.100",
+  ]
+}
+
+test "a flux among the additions doesn't rescue a base with none" {
+  recipe = Recipe { base: portions([("silica", 100)]), additions: portions([("whiting", 5)]) }
+  expect convert(studio(), recipe) fails :no_flux
+}
+
+test "an unknown addition is refused" {
+  expect lime_glaze_with([("rutile", 4)]) fails :unknown_ingredient("rutile")
+}
+
+table Stock     | label: Str {
+  whiting       | "whiting"
+  fired_whiting | "whiting, as fired"
+  silica        | "silica"
+  kaolin        | "kaolin"
+  feldspar      | "feldspar"
+  gum           | "gum"
+}
+
+type Grams = Weight where it <= 1_000_000
+
+test "neither the order of the lines nor the size of the batch matters" (
+  lines: List<(Stock, Grams)>,
+  extra_batches: u8,
+) {
+  base = portions([("feldspar", 1)])
+    + lines.map(((stock, weight)) => Portion { ingredient: stock.label, weight })
+  batches = Int(extra_batches) + 1
+  scaled = base.reversed().map(portion => Portion { ..portion, weight: portion.weight * batches })
+  expected = unity_formula(studio(), base)
+  for i, amount in unity_formula(studio(), scaled) { expect amount.moles.equals(expected[i].moles) }
+}
