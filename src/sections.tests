@@ -1,0 +1,32 @@
+test "entries belong to the section above them" {
+  expect split("# A glaze\n[base]\n  OM #4 = 20 \n\nFrit 3134=5\n[ additions ]\n") == [
+    Section {
+      line: 2,
+      title: "base",
+      entries: [
+        Entry { line: 3, name: "OM #4", value: "20" },
+        Entry { line: 5, name: "Frit 3134", value: "5" },
+      ],
+    },
+    Section { line: 6, title: "additions", entries: [] },
+  ]
+}
+
+test "a byte-order mark, CR LF and no-break spaces change nothing" {
+  expect split("\u{feff}[base]\r\nSilica\u{a0}= 1\r\n") == split("[base]\nSilica = 1")
+}
+
+test "a line that's neither a title nor an entry is refused" {
+  line = each("Silica 20", "= 20", "Silica =", "[additions")
+  expect split("[base]\n{line}") fails Mistake {
+    line: 2,
+    reason: `expected "name = value" or "[section]"`,
+  }
+}
+
+test "an entry needs a section" {
+  expect split("\nSilica = 20") fails Mistake {
+    line: 2,
+    reason: "expected a section, such as [base], before this line",
+  }
+}
