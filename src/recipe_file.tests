@@ -1,0 +1,102 @@
+// Returns the message for a file that has a mistake.
+fn mistake_in(text: Str) -> Text {
+  _ = parse(text) catch mistake { return "{mistake}" }
+  "no mistake"
+}
+
+test "sections may come in any order, and more than once" {
+  file = parse("""
+    [base]
+    Ball clay #4 = 20.5
+    [additions]
+    Rutile = 4
+    [ingredient  Ball clay #4]
+    SiO2 = 55.2
+    loss = 12.6
+    basis = raw
+    [oxides]
+    SiO2 = 60.084 non-flux
+    [oxides]
+    CaO = 56.077   flux
+    [base]
+    Whiting = 0
+    """)
+  expect file.catalog.oxides.keys() == ["SiO2", "CaO"]
+  expect file.catalog.oxides.values()
+    == [Oxide { molar_mass: 60.084, is_flux: false }, Oxide { molar_mass: 56.077, is_flux: true }]
+  clay = Ingredient { basis: :raw, loss: 12.6, percentages: Map.of_pairs([("SiO2", 55.2)]) }
+  expect file.catalog.ingredients == Map.of_pairs([("Ball clay #4", clay)])
+  expect file.recipe == Recipe {
+    base: [
+      Portion { ingredient: "Ball clay #4", weight: 20.5 },
+      Portion { ingredient: "Whiting", weight: 0 },
+    ],
+    additions: [Portion { ingredient: "Rutile", weight: 4 }],
+  }
+}
+
+test "every value is read as it was written" (
+  oxide: Oxide,
+  basis: Basis,
+  loss: Percent,
+  percent: Percent,
+  weight: Weight,
+) {
+  file = parse("""
+    [oxides]
+    X = {oxide.molar_mass} {if oxide.is_flux { "flux" } else { "non-flux" }}
+    [ingredient A]
+    basis = {basis.name}
+    loss = {loss}
+    X = {percent}
+    [base]
+    A = {weight}
+    """)
+  ingredient = Ingredient { basis, loss, percentages: Map.of_pairs([("X", percent)]) }
+  expect file.catalog.oxides == Map.of_pairs([("X", oxide)])
+  expect file.catalog.ingredients == Map.of_pairs([("A", ingredient)])
+  expect file.recipe == Recipe { base: [Portion { ingredient: "A", weight }] }
+}
+
+test "an ingredient has to give its basis and its loss" {
+  expect mistake_in("[ingredient Talc]\nloss = 0")
+    == `line 1: "Talc" has to say what its percentages describe: basis = raw, or basis = fired`
+  expect mistake_in("[ingredient Talc]\nbasis = {each("raw", "fired")}")
+    == `line 1: "Talc" has to give its ignition loss, even if that's loss = 0`
+  expect mistake_in("[ingredient Talc]\nbasis = dry")
+    == `line 2: "basis" needs "raw" or "fired", but has "dry"`
+}
+
+test "an oxide has to say whether it's a flux" {
+  value = each("56", "56 yes", "flux", "56 not flux")
+  expect mistake_in("[oxides]\nCaO = {value}")
+    == `line 2: "CaO" needs a molar mass, and then "flux" or "non-flux", but has "` + value + `"`
+}
+
+test "a number has to be in its range" {
+  expect mistake_in("[oxides]\nCaO = 0 flux")
+    == `line 2: "CaO" needs a molar mass above 0, but has "0 flux"`
+  expect mistake_in("[ingredient A]\nloss = 100.1")
+    == `line 2: "loss" needs a percentage from 0 to 100, but has "100.1"`
+  expect mistake_in("[ingredient A]\nCaO = -1")
+    == `line 2: "CaO" needs a percentage from 0 to 100, but has "-1"`
+  expect mistake_in("[base]\nA = -5") == `line 2: "A" needs a weight of 0 or more, but has "-5"`
+}
+
+test "a number that can't be held exactly is refused, and not rounded" {
+  value = each("1,5", "20 g", "nan", "0.0000000001", "10000000000", "1e999999999999999999999")
+  expect mistake_in("[base]\nA = {value}").starts_with(`line 2: "A" needs a number such as 12.5`)
+}
+
+test "nothing may be defined twice" {
+  expect mistake_in("[oxides]\nA = 1 flux\nA = 2 flux") == `line 3: "A" is given twice`
+  expect mistake_in("[ingredient A]\nbasis = raw\nloss = 0\n[ingredient A]")
+    == `line 4: "A" is given twice`
+  expect mistake_in("[ingredient A]\nloss = 1\nloss = 1") == `line 3: "loss" is given twice`
+  expect mistake_in("[ingredient A]\nCaO = 1\nCaO = 2") == `line 3: "CaO" is given twice`
+}
+
+test "a section that isn't known is refused, so that its lines can't be lost" {
+  expect mistake_in("[{each("addition", "ingredient", "base coat", "")}]")
+    == "line 1: expected [oxides], [ingredient NAME], [base] or [additions]"
+}
