@@ -5,7 +5,8 @@
   since its oxides can't be reported and the name may be a slip. A stain with no published analysis
   can be declared as an ingredient with no oxides.
 - **What if an analysis doesn't total 100%?** Published ones seldom do, and some are partial. It's
-  used as given, and never rescaled or refused.
+  used as given, and never rescaled or refused. If it's more than two points off, which is how a
+  wrong basis shows, there's a warning. The two points are our choice.
 
 ## Rules that must always hold
 1. The fluxes in my unity formula total exactly one mole.

@@ -4,6 +4,7 @@
 import cli
 import io
 import system
+import ./doubts
 import ./fraction { Places }
 import ./glaze
 import ./recipe_file
@@ -30,6 +31,10 @@ fn run(options: Options) {
   file = recipe_file.parse(text) catch mistake { fail Failure.refused("{mistake}") }
   conversion = glaze.convert(file.catalog, file.recipe) catch refusal {
     fail Failure.refused("{refusal}")
+  }
+
+  for doubt in doubts.find(file.catalog, file.recipe) {
+    Log.line("glaze: warning: {system.unquoted_line("{doubt}")}")
   }
 
   io.with_stdout(print => print(report.render(conversion, options.places))) catch e {

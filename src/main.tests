@@ -36,6 +36,17 @@ test "--places sets the rounding" with scenarios {
   })
 }
 
+test "a doubtful analysis gets a warning, and is used as it was given" with scenarios {
+  with_tool(() => {
+    result = run_command("", input: celadon.replace("basis = fired", "basis = raw"))
+    expect result.exit_code == 0
+    expect result.stdout.contains("  Al2O3  0.423\n")
+    expect result.stderr
+      == `glaze: warning: the raw percentages and loss of "Kaolin" total 113.96%,`
+        + " so check them and its basis\n"
+  })
+}
+
 fn refusal(reason: Str) -> CommandResult {
   CommandResult { exit_code: 1, stderr: "glaze: {reason}\n" }
 }

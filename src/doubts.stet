@@ -1,0 +1,45 @@
+// Points out analyses that don't add up. That's how a wrong basis shows: fired percentages that are
+// marked raw total too much, and raw ones that are marked fired total too little.
+//
+// They aren't refused, because a true analysis may be partial, or pass 100% if it lists fluorine.
+import ./catalog { Basis, Catalog, Ingredient, Number }
+import ./glaze { Recipe }
+
+// Published analyses often miss 100% by a point or so.
+const tolerance: Number = 2
+
+pub data Doubt { ingredient: Text, basis: Basis, total: Number }
+
+pub Doubt is Shown {
+  fn text(self) -> Text {
+    parts = match @basis {
+      :raw => "raw percentages and loss"
+      :fired => "fired percentages"
+    }
+
+    total = @total.text().without_trailing_zeros()
+    "the {parts} of \"{@ingredient}\" total {total}%, so check them and its basis"
+  }
+}
+
+// Returns a doubt for each ingredient of the recipe whose analysis is far from 100%.
+pub fn find(catalog: Catalog, recipe: Recipe) -> List<Doubt> {
+  used = Set.of((recipe.base + recipe.additions).map(portion => portion.ingredient))
+  var doubts = List<Doubt>()
+  for name, ingredient in catalog.ingredients {
+    total = analysis_total(ingredient)
+    if used.has(name) and (total - 100).abs() > tolerance {
+      doubts.push(Doubt { ingredient: name, basis: ingredient.basis, total })
+    }
+  }
+
+  doubts
+}
+
+fn analysis_total(ingredient: Ingredient) -> Number {
+  oxides: Number = ingredient.percentages.values().sum()
+  match ingredient.basis {
+    :raw => oxides + ingredient.loss
+    :fired => oxides
+  }
+}

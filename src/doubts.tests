@@ -1,0 +1,32 @@
+import ./catalog { Percent }
+import ./glaze { Portion }
+
+const whiting = Portion { ingredient: "Whiting", weight: 1 }
+
+fn doubts_about(
+  basis: Basis,
+  lime: Percent,
+  recipe: Recipe = Recipe { base: [whiting] },
+) -> List<Text> {
+  ingredient = Ingredient { basis, loss: 44, percentages: Map.of_pairs([("CaO", lime)]) }
+  catalog = Catalog { oxides: Map(), ingredients: Map.of_pairs([("Whiting", ingredient)]) }
+  find(catalog, recipe).map(doubt => "{doubt}")
+}
+
+test "an analysis within two points of 100% raises no doubt" {
+  expect doubts_about(:raw, each(54, 56, 58)).is_empty()
+  expect doubts_about(:fired, each(98, 100)).is_empty()
+  expect doubts_about(:raw, each(53.99, 58.01)).size == 1
+}
+
+test "the wrong basis is pointed out, either way round" {
+  expect doubts_about(:raw, 100)
+    == [`the raw percentages and loss of "Whiting" total 144%, so check them and its basis`]
+  expect doubts_about(:fired, 56)
+    == [`the fired percentages of "Whiting" total 56%, so check them and its basis`]
+}
+
+test "an ingredient is doubted once, and only if the recipe uses it" {
+  expect doubts_about(:fired, 56, Recipe { base: [] }).is_empty()
+  expect doubts_about(:fired, 56, Recipe { base: [], additions: [whiting, whiting] }).size == 1
+}
