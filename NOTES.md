@@ -17,3 +17,14 @@
 5. A base with no flux, or with an ingredient that isn't known, is refused with the reason. Nothing
    in my recipe is skipped or guessed at.
 6. The number that I read is the exact answer, rounded once.
+
+## Other rules that a user would notice
+- Names have to match exactly, including their case. They can't contain `=`.
+- An ingredient that's in the base twice counts twice, and one that's added twice is reported twice.
+- An oxide, an ingredient or a line of an analysis that's defined twice is refused.
+- An unknown ingredient is refused even if its weight is 0.
+- An oxide with no molar mass is refused only if the recipe uses an ingredient that lists it.
+- Only one reason is given. An unknown name in the base comes before a lack of flux, since that
+  ingredient may be the flux.
+- A table lists the fluxes first, and otherwise keeps the order of `[oxides]`. It leaves out an oxide
+  only if there's none at all, so a trace shows as 0.000.
