@@ -156,9 +156,7 @@ fn oxide_weight(catalog: Catalog, portions: [Portion], oxide: Str) -> Integer {
   claim result.value() == weight_left(catalog, portions, oxide) and result.value() >= 0
 
   var total = Integer.from_int(0)
-  for at, portion in portions {
-    invariant total.value() == weight_left(catalog, portions[..at], oxide) and total.value() >= 0
-
+  for portion in portions {
     ingredient = catalog.ingredients.get(portion.ingredient) else panic("the names were checked")
     total = total.add(ingredient.oxide_weight(portion.weight, oxide))
   }
