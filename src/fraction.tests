@@ -1,6 +1,8 @@
 import decimal
 
 fn fraction(numerator: Int, denominator: Int) -> Fraction {
+  require numerator >= 0 and denominator > 0
+
   Fraction(Integer.from_int(numerator), Integer.from_int(denominator))
 }
 
@@ -23,4 +25,14 @@ test "it's shown as small integers would work it out" (top: u32, bottom: u16, pl
 test "fractions are compared by value" {
   expect fraction(1, 2).equals(fraction(3, 6))
   expect not fraction(1, 2).equals(fraction(1, 3))
+  expect not fraction(1, 3).equals(fraction(1, 2))
+  expect fraction(0, 2).equals(fraction(0, 3))
+}
+
+test "fractions that look the same at 18 places are still told apart" {
+  most = Int.max_value()
+  smaller = fraction(most - 2, most - 1)
+  larger = fraction(most - 1, most)
+  expect smaller.to_fixed(18) == larger.to_fixed(18)
+  expect not smaller.equals(larger) and not larger.equals(smaller)
 }
