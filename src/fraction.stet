@@ -1,6 +1,8 @@
 // Exact fractions, so that nothing is rounded until it's shown.
 import big { Integer }
 
+part proofs/fraction
+
 // How many digits to show after the point.
 pub type Places = Int where 0 <= it <= 18
 
@@ -41,8 +43,22 @@ fn Fraction.nearest(self, steps: Int) -> Integer {
 
 // Writes the number with exactly `places` digits after the point. A half is rounded up.
 pub fn Fraction.to_fixed(self, places: Places) -> Text {
+  claim result == fixed_point_text(@rounded(places), places)
+
   digits = @nearest(10.pow(places)).decimal().pad_start(places + 1, '0')
+  spec units = @rounded(places)
+  prove 10.power(places) == pow10(places)
+  prove @nearest(10.pow(places)).value() == units
+  proof digits_are_ascii(units)
+  proof ascii_takes_a_byte_each(decimal(units))
+  prove digits == zero_padded(units, places + 1)
   if places == 0 { return digits }
+  proof digits_split_at_the_point(units / pow10(places), units % pow10(places), places)
   point = digits.size - places
   "{digits[..point]}.{digits[point..]}"
+}
+
+// The number in units of its last digit: add half a unit, and drop what's left over.
+pub spec fn Fraction.rounded(self, places: Int) -> Int {
+  (2 * @numerator.value() * pow10(places) + @denominator.value()) / (2 * @denominator.value())
 }
