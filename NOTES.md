@@ -25,6 +25,6 @@
 - An unknown ingredient is refused even if its weight is 0.
 - An oxide with no molar mass is refused only if the recipe uses an ingredient that lists it.
 - Only one reason is given. An unknown name in the base comes before a lack of flux, since that
-  ingredient may be the flux.
+  ingredient may be the flux. Both come before an unknown name in the additions.
 - A table lists the fluxes first, and otherwise keeps the order of `[oxides]`. It leaves out an oxide
   only if there's none at all, so a trace shows as 0.000.

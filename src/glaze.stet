@@ -41,6 +41,18 @@ pub fn convert(catalog: Catalog, recipe: Recipe) -> Conversion {
     == (is_known(catalog, recipe.base)
       and has_flux(catalog, recipe.base)
       and is_known(catalog, recipe.additions))
+
+  // The reason is a true one, and an addition is blamed only if nothing is wrong with the base.
+  claim if fails refusal {
+    if not is_known(catalog, recipe.base) {
+      names_an_unknown(refusal, catalog, recipe.base)
+    } else if not has_flux(catalog, recipe.base) {
+      refusal is :no_flux
+    } else {
+      names_an_unknown(refusal, catalog, recipe.additions)
+    }
+  }
+
   claim if succeeds { result.formula == unity_formula(catalog, recipe.base) }
   claim if succeeds { result.additions.size == recipe.additions.size }
   claim if succeeds {
@@ -74,6 +86,10 @@ pub proof fn additions_never_shift_the_base(catalog: Catalog, one: Recipe, other
 pub fn unity_formula(catalog: Catalog, base: [Portion]) -> List<Amount> {
   claim succeeds == (is_known(catalog, base) and has_flux(catalog, base))
   claim if is_known(catalog, base) and not has_flux(catalog, base) { fails Refusal.no_flux }
+  claim if not is_known(catalog, base) {
+    fails refusal and names_an_unknown(refusal, catalog, base)
+  }
+
   claim if succeeds { fluxes_total_one(result) }
   claim if succeeds { is_in_proportion(catalog, base, result) }
 
@@ -91,6 +107,22 @@ pub spec fn is_known(catalog: Catalog, portions: [Portion]) -> Bool {
     catalog.ingredients.get(portion.ingredient) is some(ingredient)
       and every oxide, _ in ingredient.percentages { catalog.oxides.has(oxide) }
   }
+}
+
+// The refusal names something that these portions really use, and that the catalog really lacks.
+pub spec fn names_an_unknown(refusal: Refusal, catalog: Catalog, portions: [Portion]) -> Bool {
+  match refusal {
+    :unknown_ingredient(name) => is_used(name, portions) and not catalog.ingredients.has(name)
+    :unknown_oxide(name, oxide) => is_used(name, portions)
+      and catalog.ingredients.get(name) is some(ingredient)
+      and ingredient.percentages.has(oxide)
+      and not catalog.oxides.has(oxide)
+    :no_flux => false
+  }
+}
+
+pub spec fn is_used(ingredient: Str, portions: [Portion]) -> Bool {
+  any portion in portions { portion.ingredient == ingredient }
 }
 
 // The weight of an oxide that these portions leave after firing.
@@ -142,6 +174,7 @@ fn amounts_added(catalog: Catalog, addition: Portion, flux: Integer) -> List<Amo
 
 fn check_known(catalog: Catalog, portions: [Portion]) {
   claim succeeds == is_known(catalog, portions)
+  claim if fails refusal { names_an_unknown(refusal, catalog, portions) }
 
   for portion in portions {
     ingredient = catalog.ingredients.get(portion.ingredient)

@@ -96,6 +96,17 @@ test "a flux among the additions doesn't rescue a base with none" {
 
 test "an unknown addition is refused" {
   expect lime_glaze_with([("rutile", 4)]) fails :unknown_ingredient("rutile")
+  expect lime_glaze_with([("silica", 1), ("talc", 4)]) fails :unknown_oxide("talc", "MgO")
+}
+
+test "what's wrong with the base is the reason given, whatever is wrong with the additions" {
+  additions = portions([(each("rutile", "talc"), 4)])
+  expect convert(studio(), Recipe {
+    base: portions([("witing", 1)]),
+    additions,
+  }) fails :unknown_ingredient("witing")
+
+  expect convert(studio(), Recipe { base: portions([("silica", 1)]), additions }) fails :no_flux
 }
 
 table Stock     | label: Str {
