@@ -3,7 +3,7 @@
 //
 // They aren't refused, because a true analysis may be partial, or pass 100% if it lists fluorine.
 import ./catalog { Basis, Catalog, Ingredient, Number }
-import ./glaze { Recipe }
+import ./glaze { Recipe, is_used }
 
 // Published analyses often miss 100% by a point or so.
 const tolerance: Number = 2
@@ -24,6 +24,17 @@ pub Doubt is Shown {
 
 // Returns a doubt for each ingredient of the recipe whose analysis is far from 100%.
 pub fn find(catalog: Catalog, recipe: Recipe) -> List<Doubt> {
+  // None is missed, none is made up, and each comes once, in the catalog's order.
+  claim result.map(doubt => doubt.ingredient)
+    == catalog.ingredients.entry_list()
+      .filter(entry => deserves_a_doubt(recipe, entry.key, entry.value))
+      .map(entry => entry.key)
+  claim every doubt in result {
+    catalog.ingredients.get(doubt.ingredient) is some(ingredient)
+      and doubt.basis == ingredient.basis
+      and doubt.total.units == accounted_for(ingredient)
+  }
+
   used = Set.of((recipe.base + recipe.additions).map(portion => portion.ingredient))
   var doubts = List<Doubt>()
   for name, ingredient in catalog.ingredients {
@@ -36,7 +47,20 @@ pub fn find(catalog: Catalog, recipe: Recipe) -> List<Doubt> {
   doubts
 }
 
+pub spec fn deserves_a_doubt(recipe: Recipe, name: Str, ingredient: Ingredient) -> Bool {
+  (is_used(name, recipe.base) or is_used(name, recipe.additions))
+    and not 98_000_000_000 <= accounted_for(ingredient) <= 102_000_000_000
+}
+
+// How much of the material an analysis accounts for, in billionths of a percent.
+pub spec fn accounted_for(ingredient: Ingredient) -> Int {
+  loss = if ingredient.basis is :raw { ingredient.loss.units } else { 0 }
+  ingredient.percentages.values().sum(percent => percent.units) + loss
+}
+
 fn analysis_total(ingredient: Ingredient) -> Number {
+  claim result.units == accounted_for(ingredient)
+
   oxides: Number = ingredient.percentages.values().sum()
   match ingredient.basis {
     :raw => oxides + ingredient.loss

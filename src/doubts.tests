@@ -30,3 +30,26 @@ test "an ingredient is doubted once, and only if the recipe uses it" {
   expect doubts_about(:fired, 56, Recipe { base: [] }).is_empty()
   expect doubts_about(:fired, 56, Recipe { base: [], additions: [whiting, whiting] }).size == 1
 }
+
+test "every doubtful ingredient is pointed out, in the catalog's order" {
+  sound = Ingredient { basis: :raw, loss: 44, percentages: Map.of_pairs([("CaO", 56)]) }
+  doubtful = Ingredient { ..sound, basis: :fired }
+  ingredients: Map<Text, Ingredient> = Map.of_pairs([
+    ("Chalk", doubtful),
+    ("Unused", doubtful),
+    ("Whiting", sound),
+    ("Marble", doubtful),
+    ("Shell", doubtful),
+  ])
+  recipe = Recipe {
+    base: [
+      Portion { ingredient: "Shell", weight: 0 },
+      whiting,
+      Portion { ingredient: "Marble", weight: 1 },
+    ],
+    additions: [Portion { ingredient: "Chalk", weight: 1 }],
+  }
+
+  expect find(Catalog { oxides: Map(), ingredients }, recipe).map(doubt => doubt.ingredient)
+    == ["Chalk", "Marble", "Shell"]
+}

@@ -47,6 +47,18 @@ test "a doubtful analysis gets a warning, and is used as it was given" with scen
   })
 }
 
+test "each doubtful analysis gets its own warning, even an addition's" with scenarios {
+  input = celadon.replace("CaO = 56.03", "CaO = 100").replace("Fe2O3 = 100", "Fe2O3 = 85")
+  advice = "so check them and its basis\n"
+  with_tool(() => {
+    expect run_command("", input: input).stderr
+      == `glaze: warning: the raw percentages and loss of "Whiting" total 143.97%, `
+        + advice
+        + `glaze: warning: the raw percentages and loss of "Red iron oxide" total 85%, `
+        + advice
+  })
+}
+
 fn refusal(reason: Str) -> CommandResult {
   CommandResult { exit_code: 1, stderr: "glaze: {reason}\n" }
 }
