@@ -9,8 +9,21 @@ pub data RecipeFile { catalog: Catalog, recipe: Recipe }
 
 // Fails with the line of a mistake. Names in the recipe aren't looked up until it's converted.
 pub fn parse(text: Str) -> RecipeFile {
+  // No line of the recipe is lost, repeated, or moved between the base and the additions.
+  claim if succeeds {
+    sections.split(text) returns found
+      and (every section in found { is_known_title(section.title) })
+      and gives_portions(entries_under("base", found), result.recipe.base)
+      and gives_portions(entries_under("additions", found), result.recipe.additions)
+  }
+
   var catalog = Catalog { oxides: Map(), ingredients: Map() }, recipe = Recipe { base: [] }
-  for section in sections.split(text) {
+  found = sections.split(text)
+  for at, section in found {
+    invariant every done in found[..at] { is_known_title(done.title) }
+    invariant gives_portions(entries_under("base", found[..at]), recipe.base)
+    invariant gives_portions(entries_under("additions", found[..at]), recipe.additions)
+
     match section.title.cut(' ') {
       ("oxides", none) => for entry in section.entries {
         if catalog.oxides.has(entry.name) { fail given_twice(entry.line, entry.name) }
@@ -21,8 +34,8 @@ pub fn parse(text: Str) -> RecipeFile {
         if catalog.ingredients.has(name) { fail given_twice(section.line, name) }
         catalog.ingredients[name] = read_ingredient(name, section)
       }
-      ("base", none) => recipe.base.append(section.entries.map(read_portion))
-      ("additions", none) => recipe.additions.append(section.entries.map(read_portion))
+      ("base", none) => recipe.base.append(read_portions(section.entries))
+      ("additions", none) => recipe.additions.append(read_portions(section.entries))
       else => fail Mistake {
         line: section.line,
         reason: "expected [oxides], [ingredient NAME], [base] or [additions]",
@@ -32,6 +45,23 @@ pub fn parse(text: Str) -> RecipeFile {
 
   RecipeFile { catalog, recipe }
 }
+
+pub spec fn is_known_title(title: Str) -> Bool {
+  title == "oxides" or title == "base" or title == "additions" or title.starts_with("ingredient ")
+}
+
+// The entries of all the sections that have this title, in the file's order.
+pub spec fn entries_under(title: Str, found: [Section]) -> [Entry] {
+  found.flat_map(section => if section.title == title { section.entries } else { [] })
+}
+
+pub spec fn gives_portions(entries: [Entry], portions: [Portion]) -> Bool {
+  portions.size == entries.size and every i, portion in portions {
+    portion.ingredient == entries[i].name and spells(entries[i].value, portion.weight)
+  }
+}
+
+pub spec fn spells(digits: Str, number: Number) -> Bool { Number.read(digits) == some(number) }
 
 fn read_oxide(entry: Entry) -> Oxide {
   words = entry.value.words().list()
@@ -82,6 +112,12 @@ fn read_basis(entry: Entry) -> Basis {
 fn read_percent(entry: Entry) -> Percent {
   Percent.of(read_number(entry, entry.value))
     else fail expected(entry, "a percentage from 0 to 100")
+}
+
+fn read_portions(entries: [Entry]) -> List<Portion> {
+  claim if succeeds { gives_portions(entries, result) }
+
+  entries.map(read_portion)
 }
 
 fn read_portion(entry: Entry) -> Portion {

@@ -35,6 +35,25 @@ test "sections may come in any order, and more than once" {
   }
 }
 
+test "a second section adds to the first, and a repeated line is kept" {
+  recipe = parse("""
+    [additions]
+    Rutile = 4
+    [base]
+    Silica = 30
+    Silica = 30
+    [additions]
+    Cobalt = 1
+    Rutile = 4
+    [base]
+    [additions]
+    """).recipe
+  silica = Portion { ingredient: "Silica", weight: 30 }
+  rutile = Portion { ingredient: "Rutile", weight: 4 }
+  expect recipe.base == [silica, silica]
+  expect recipe.additions == [rutile, Portion { ingredient: "Cobalt", weight: 1 }, rutile]
+}
+
 test "every value is read as it was written" (
   oxide: Oxide,
   basis: Basis,
