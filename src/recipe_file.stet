@@ -17,15 +17,29 @@ pub fn parse(text: Str) -> RecipeFile {
       and gives_portions(entries_under("additions", found), result.recipe.additions)
   }
 
+  // The catalog has each definition as it was written, and none replaces another.
+  claim if succeeds {
+    sections.split(text) returns found
+      and gives_oxides(entries_under("oxides", found), result.catalog.oxides)
+      and gives_ingredients(ingredient_sections(found), result.catalog.ingredients)
+  }
+
   var catalog = Catalog { oxides: Map(), ingredients: Map() }, recipe = Recipe { base: [] }
   found = sections.split(text)
   for at, section in found {
     invariant every done in found[..at] { is_known_title(done.title) }
     invariant gives_portions(entries_under("base", found[..at]), recipe.base)
     invariant gives_portions(entries_under("additions", found[..at]), recipe.additions)
+    invariant gives_oxides(entries_under("oxides", found[..at]), catalog.oxides)
+    invariant gives_ingredients(ingredient_sections(found[..at]), catalog.ingredients)
 
     match section.title.cut(' ') {
-      ("oxides", none) => for entry in section.entries {
+      ("oxides", none) => for done, entry in section.entries {
+        invariant gives_oxides(
+          entries_under("oxides", found[..at]) + section.entries[..done],
+          catalog.oxides,
+        )
+
         if catalog.oxides.has(entry.name) { fail given_twice(entry.line, entry.name) }
         catalog.oxides[entry.name] = read_oxide(entry)
       }
@@ -61,9 +75,67 @@ pub spec fn gives_portions(entries: [Entry], portions: [Portion]) -> Bool {
   }
 }
 
+pub spec fn gives_oxides(entries: [Entry], oxides: Map<Text, Oxide>) -> Bool {
+  oxides.size == entries.size and every i, oxide in oxides.entry_list() {
+    oxide.key == entries[i].name and gives_oxide(entries[i].value, oxide.value)
+  }
+}
+
+pub spec fn gives_oxide(value: Str, oxide: Oxide) -> Bool {
+  opaque
+
+  words = value.word_list()
+  words.size == 2
+    and spells(words[0], oxide.molar_mass)
+    and words[1] == if oxide.is_flux { "flux" } else { "non-flux" }
+}
+
+pub spec fn ingredient_sections(found: [Section]) -> [Section] {
+  found.filter(section => section.title.starts_with("ingredient "))
+}
+
+pub spec fn gives_ingredients(found: [Section], ingredients: Map<Text, Ingredient>) -> Bool {
+  ingredients.size == found.size and every i, ingredient in ingredients.entry_list() {
+    found[i].title.cut(' ').1 is some(name)
+      and ingredient.key == unicode.trim(name)
+      and gives_ingredient(found[i].entries, ingredient.value)
+  }
+}
+
+// The basis and the loss are both stated, every entry is obeyed, and no oxide is made up.
+pub spec fn gives_ingredient(entries: [Entry], ingredient: Ingredient) -> Bool {
+  opaque
+
+  (any entry in entries { entry.name == "basis" })
+    and (any entry in entries { entry.name == "loss" })
+    and (every entry in entries {
+      is_obeyed(entry, ingredient.basis, ingredient.loss, ingredient.percentages)
+    })
+    and every oxide, _ in ingredient.percentages {
+      oxide != "basis" and oxide != "loss" and any entry in entries { entry.name == oxide }
+    }
+}
+
+pub spec fn is_obeyed(
+  entry: Entry,
+  basis: Basis?,
+  loss: Percent?,
+  percentages: Map<Text, Percent>,
+) -> Bool {
+  if entry.name == "basis" {
+    basis is some(stated) and entry.value == if stated is :raw { "raw" } else { "fired" }
+  } else if entry.name == "loss" {
+    loss is some(percent) and spells(entry.value, percent)
+  } else {
+    percentages.get(entry.name) is some(percent) and spells(entry.value, percent)
+  }
+}
+
 pub spec fn spells(digits: Str, number: Number) -> Bool { Number.read(digits) == some(number) }
 
 fn read_oxide(entry: Entry) -> Oxide {
+  claim if succeeds { gives_oxide(entry.value, result) }
+
   words = entry.value.words().list()
   [digits, role] = words else fail expected(entry, oxide_layout)
   is_flux = match role {
@@ -80,9 +152,23 @@ fn read_oxide(entry: Entry) -> Oxide {
 const oxide_layout = "a molar mass, and then \"flux\" or \"non-flux\""
 
 fn read_ingredient(name: Str, section: Section) -> Ingredient {
+  claim if succeeds { gives_ingredient(section.entries, result) }
+
   var seen = Set<Text>(), percentages = Map<Text, Percent>()
   var basis: Basis? = none, loss: Percent? = none
-  for entry in section.entries {
+  for at, entry in section.entries {
+    invariant every done in section.entries[..at] {
+      seen.has(done.name) and is_obeyed(done, basis, loss, percentages)
+    }
+
+    invariant basis is none or any done in section.entries[..at] { done.name == "basis" }
+    invariant loss is none or any done in section.entries[..at] { done.name == "loss" }
+    invariant every oxide, _ in percentages {
+      oxide != "basis"
+        and oxide != "loss"
+        and any done in section.entries[..at] { done.name == oxide }
+    }
+
     if not seen.add(entry.name) { fail given_twice(entry.line, entry.name) }
     match entry.name {
       "basis" => basis = some(read_basis(entry))
