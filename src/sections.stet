@@ -12,8 +12,21 @@ pub Mistake is Shown {
 }
 
 pub fn split(text: Str) -> List<Section> {
+  spec given = text.trim_prefix("\u{feff}").lines()
+
+  // Only blank lines and comments are skipped. Each other line is there once, in the file's order,
+  // so an entry is in the section whose title is the last one above it.
+  claim if succeeds { line_numbers(result) == lines_with_content(given) }
+  claim if succeeds {
+    every section in result { is_taken_from(section, given) }
+  }
+
   var sections = List<Section>()
-  for index, untrimmed in text.trim_prefix("\u{feff}").lines() {
+  lines = text.trim_prefix("\u{feff}").lines()
+  for index, untrimmed in lines {
+    invariant line_numbers(sections) == lines_with_content(lines[..index])
+    invariant every section in sections { is_taken_from(section, lines) }
+
     line = index + 1
     content = unicode.trim(untrimmed)
 
@@ -35,12 +48,52 @@ pub fn split(text: Str) -> List<Section> {
   sections
 }
 
+pub spec fn line_numbers(sections: [Section]) -> [Int] {
+  sections.flat_map(section => [section.line] + section.entries.map(entry => entry.line))
+}
+
+pub spec fn lines_with_content(lines: [Str]) -> [Int] {
+  last = lines.last() else return []
+  content = unicode.trim(last)
+  is_skipped = content.size == 0 or content[0] == '#'
+  lines_with_content(lines[..lines.size - 1]) + if is_skipped { [] } else { [lines.size] }
+}
+
+// The title and the entries are what the lines with their numbers say.
+pub spec fn is_taken_from(section: Section, lines: [Str]) -> Bool {
+  lines.get(section.line - 1) is some(heading)
+    and is_title(unicode.trim(heading), section.title)
+    and every entry in section.entries {
+      lines.get(entry.line - 1) is some(line) and is_entry(unicode.trim(line), entry)
+    }
+}
+
+pub spec fn is_title(content: Str, title: Str) -> Bool {
+  opaque
+
+  content.strip_prefix("[") is some(rest)
+    and rest.strip_suffix("]") is some(inside)
+    and title == unicode.trim(inside)
+}
+
+pub spec fn is_entry(content: Str, entry: Entry) -> Bool {
+  opaque
+
+  content.cut('=') is (name, some(value))
+    and entry.name == unicode.trim(name)
+    and entry.value == unicode.trim(value)
+}
+
 fn title_of(content: Str) -> Str? {
+  claim if result is some(title) { is_title(content, title) }
+
   rest = try content.strip_prefix("[")
   unicode.trim(try rest.strip_suffix("]"))
 }
 
 fn entry_of(line: Int, content: Str) -> Entry? {
+  claim if result is some(entry) { entry.line == line and is_entry(content, entry) }
+
   (name, value) = content.cut('=')
   entry = Entry { line, name: unicode.trim(name), value: unicode.trim(try value) }
   if entry.name.is_empty() or entry.value.is_empty() { none } else { entry }
