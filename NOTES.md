@@ -20,6 +20,8 @@
 
 ## Other rules that a user would notice
 - Names have to match exactly, including their case. They can't contain `=`.
+- A line that begins with `#` and a digit is an entry if it has an `=`, and otherwise a comment. An
+  ingredient whose name begins with `#` and no digit is refused, since no recipe could list it.
 - An ingredient that's in the base twice counts twice, and one that's added twice is reported twice.
 - An oxide, an ingredient or a line of an analysis that's defined twice is refused.
 - An unknown ingredient is refused even if its weight is 0.

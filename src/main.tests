@@ -77,6 +77,15 @@ test "a refused recipe prints its reason, and no formula" with scenarios {
   })
 }
 
+test "#6 Tile kaolin is counted, or refused if it's unknown, but never skipped" with scenarios {
+  with_tool(() => {
+    expect run_command("", input: celadon.replace("Kaolin", "#6 Tile"))
+      == CommandResult { stdout: celadon_report }
+    expect run_command("", input: celadon.replace("Kaolin = ", "#6 Tile = "))
+      == refusal(`unknown ingredient "#6 Tile"`)
+  })
+}
+
 test "a file that can't be read exits with 2" with scenarios {
   with_tool(() => {
     expect run_command("x")

@@ -46,6 +46,7 @@ pub fn parse(text: Str) -> RecipeFile {
       ("ingredient", some(rest)) => {
         name = unicode.trim(rest)
         if catalog.ingredients.has(name) { fail given_twice(section.line, name) }
+        if sections.is_comment("{name} = 1") { fail unusable_name(section.line, name) }
         catalog.ingredients[name] = read_ingredient(name, section)
       }
       ("base", none) => recipe.base.append(read_portions(section.entries))
@@ -224,4 +225,11 @@ fn expected(entry: Entry, what: Str) -> Mistake {
 // A second definition is refused, since either could be the one that was meant.
 fn given_twice(line: Int, name: Str) -> Mistake {
   Mistake { line, reason: "\"{name}\" is given twice" }
+}
+
+fn unusable_name(line: Int, name: Str) -> Mistake {
+  Mistake {
+    line,
+    reason: "\"{name}\" needs another name, since a line that begins so is a comment",
+  }
 }

@@ -119,3 +119,9 @@ test "a section that isn't known is refused, so that its lines can't be lost" {
   expect mistake_in("[{each("addition", "ingredient", "base coat", "")}]")
     == "line 1: expected [oxides], [ingredient NAME], [base] or [additions]"
 }
+
+test "an ingredient is refused if its line in a recipe would be skipped as a comment" {
+  name = each("#OM4", "# 6 Tile", "#")
+  expect mistake_in("[ingredient {name}]\nbasis = raw\nloss = 0")
+    == "line 1: \"{name}\" needs another name, since a line that begins so is a comment"
+}

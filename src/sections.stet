@@ -29,9 +29,7 @@ pub fn split(text: Str) -> List<Section> {
 
     line = index + 1
     content = unicode.trim(untrimmed)
-
-    // A comment has to be a whole line, because names such as "OM #4" have a # in them.
-    if content.is_empty() or content.starts_with("#") { continue }
+    if content.is_empty() or is_comment(content) { continue }
 
     if title_of(content) is some(title) {
       sections.push(Section { line, title, entries: [] })
@@ -48,6 +46,13 @@ pub fn split(text: Str) -> List<Section> {
   sections
 }
 
+// A comment has to be a whole line, because names such as "OM #4" have a # in them. Some even begin
+// with one, so "#6 Tile = 20" is an entry.
+pub fn is_comment(content: Str) -> Bool {
+  is_numbered_entry = content.get(1) is some('0'..='9') and content.has('=')
+  content.starts_with("#") and not is_numbered_entry
+}
+
 pub spec fn line_numbers(sections: [Section]) -> [Int] {
   sections.flat_map(section => [section.line] + section.entries.map(entry => entry.line))
 }
@@ -55,7 +60,8 @@ pub spec fn line_numbers(sections: [Section]) -> [Int] {
 pub spec fn lines_with_content(lines: [Str]) -> [Int] {
   last = lines.last() else return []
   content = unicode.trim(last)
-  is_skipped = content.size == 0 or content[0] == '#'
+  is_skipped =
+    content.size == 0 or (content[0] == '#' and not (content.has('=') and '0' <= content[1] <= '9'))
   lines_with_content(lines[..lines.size - 1]) + if is_skipped { [] } else { [lines.size] }
 }
 

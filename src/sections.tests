@@ -12,6 +12,17 @@ test "entries belong to the section above them" {
   ]
 }
 
+test "a name that begins with # and a digit isn't taken for a comment" {
+  name = each("#6 Tile", "#0", "#90 Silica")
+  expect split("[base]\n{name} = 20")[0].entries == [Entry { line: 2, name, value: "20" }]
+}
+
+test "any other line that begins with # is a comment" {
+  comment =
+    each("#", "#=", "# 6 Tile = 20", "#Silica = 20", "##6 Tile = 20", "#1 test", "  #[base]")
+  expect split("[base]\n{comment}") == split("[base]")
+}
+
 test "a byte-order mark, CR LF and no-break spaces change nothing" {
   expect split("\u{feff}[base]\r\nSilica\u{a0}= 1\r\n") == split("[base]\nSilica = 1")
 }
