@@ -43,6 +43,7 @@ fn Fraction.nearest(self, steps: Int) -> Integer {
 
 // Writes the number with exactly `places` digits after the point. A half is rounded up.
 pub fn Fraction.to_fixed(self, places: Places) -> Text {
+  claim never panics except ["deep recursion"]
   claim result == fixed_point_text(@rounded(places), places)
 
   digits = @nearest(10.pow(places)).decimal().pad_start(places + 1, '0')

@@ -37,6 +37,7 @@ pub Refusal is Shown {
 
 // Returns the base's unity formula, and beside it what each addition brings.
 pub fn convert(catalog: Catalog, recipe: Recipe) -> Conversion {
+  claim never panics except ["deep recursion"]  // Big integers multiply and divide by recursion.
   claim succeeds
     == (is_known(catalog, recipe.base)
       and has_flux(catalog, recipe.base)
@@ -84,6 +85,7 @@ pub proof fn additions_never_shift_the_base(catalog: Catalog, one: Recipe, other
 
 // Returns an amount for each oxide in the catalog, in its order, even if there's none of it.
 pub fn unity_formula(catalog: Catalog, base: [Portion]) -> List<Amount> {
+  claim never panics except ["deep recursion"]
   claim succeeds == (is_known(catalog, base) and has_flux(catalog, base))
   claim if is_known(catalog, base) and not has_flux(catalog, base) { fails Refusal.no_flux }
   claim if not is_known(catalog, base) {
@@ -165,7 +167,7 @@ pub spec fn is_over(amounts: [Amount], denominator: Integer) -> Bool {
 }
 
 fn amounts_added(catalog: Catalog, addition: Portion, flux: Integer) -> List<Amount> {
-  proved require flux.value() > 0
+  proved require flux.value() > 0 and is_known(catalog, [addition])
   claim is_in_proportion(catalog, [addition], result) and is_over(result, flux)
 
   oxides = catalog.oxides.entry_list()
@@ -186,6 +188,7 @@ fn check_known(catalog: Catalog, portions: [Portion]) {
 }
 
 fn oxide_weight(catalog: Catalog, portions: [Portion], oxide: Str) -> Integer {
+  proved require is_known(catalog, portions)
   claim result.value() == weight_left(catalog, portions, oxide) and result.value() >= 0
 
   var total = Integer.from_int(0)
@@ -205,6 +208,7 @@ fn moles_in(
   factors: [Integer],
 ) -> List<Integer> {
   require factors.size == oxides.size
+  proved require is_known(catalog, portions)
   claim result.size == oxides.size
   claim every i, moles in result {
     moles.value() == weight_left(catalog, portions, oxides[i].key) * factors[i].value()

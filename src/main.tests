@@ -108,7 +108,7 @@ test "a damaged file is converted or refused, with no panic or hang" (
     text = input.utf8_lossy()
     file = recipe_file.parse(text) catch _ { return 0 }
     conversion = glaze.convert(file.catalog, file.recipe) catch _ { return 0 }
-    report.render(conversion, 3).size
+    report.render(conversion, 3).size + doubts.find(file.catalog, file.recipe).size
   })
 }
 

@@ -9,6 +9,8 @@ pub data RecipeFile { catalog: Catalog, recipe: Recipe }
 
 // Fails with the line of a mistake. Names in the recipe aren't looked up until it's converted.
 pub fn parse(text: Str) -> RecipeFile {
+  claim never panics
+
   // No line of the recipe is lost, repeated, or moved between the base and the additions.
   claim if succeeds {
     sections.split(text) returns found

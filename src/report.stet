@@ -5,6 +5,8 @@ import ./fraction { Places }
 import ./glaze { Addition, Amount, Conversion }
 
 pub fn render(conversion: Conversion, places: Places) -> Text {
+  claim never panics except ["deep recursion"]
+
   var text = "Unity formula, in moles\n" + amounts_table(conversion.formula, places)
   for addition in conversion.additions {
     text += "\n{heading(addition)}\n{amounts_table(addition.amounts, places)}"
