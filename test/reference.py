@@ -1,9 +1,10 @@
 #!/usr/bin/env python3
-"""Compares every digit that $PROGRAM prints with the spec's steps, done in Python's fractions."""
+"""Compares all that $PROGRAM prints with the spec's steps, done in Python's fractions."""
 import os
 import random
 import subprocess
-from collections import namedtuple
+from collections import Counter, namedtuple
+from decimal import Decimal
 from fractions import Fraction
 
 Oxide = namedtuple("Oxide", "molar_mass is_flux")
@@ -28,7 +29,8 @@ def make_glaze(oxide_count, ingredient_count, base_count, addition_count):
     for i in range(ingredient_count):
         listed = rng.sample(list(oxides), rng.randint(0, min(oxide_count, 12)))
         percentages = {oxide: number(100) for oxide in listed}
-        ingredients[f"Frit #{i}"] = Ingredient(rng.choice(["raw", "fired"]), number(100), percentages)
+        name = rng.choice([f"Frit #{i}", f"#{i} Tile"])
+        ingredients[name] = Ingredient(rng.choice(["raw", "fired"]), number(100), percentages)
 
     def portions(count):
         names = rng.choices(list(ingredients), k=count)
@@ -37,16 +39,41 @@ def make_glaze(oxide_count, ingredient_count, base_count, addition_count):
     return Glaze(oxides, ingredients, portions(base_count), portions(addition_count))
 
 
+def with_unknown_names(glaze):
+    """Returns the glaze with some of its catalog left out."""
+    def some_of(named):
+        return {name: value for name, value in named.items() if rng.random() < 0.8}
+
+    return glaze._replace(oxides=some_of(glaze.oxides), ingredients=some_of(glaze.ingredients))
+
+
+def in_pieces(title, lines):
+    """Returns the lines as one to three sections with the same title."""
+    cuts = sorted(rng.randint(0, len(lines)) for _ in range(rng.randint(0, 2)))
+    return [[title] + lines[start:end] for start, end in zip([0] + cuts, cuts + [len(lines)])]
+
+
 def recipe_file(glaze):
-    lines = ["[oxides]"]
-    for name, oxide in glaze.oxides.items():
-        lines.append(f"{name} = {oxide.molar_mass} {'flux' if oxide.is_flux else 'non-flux'}")
+    """Mixes up the sections, but keeps the order within each kind, since the output follows it."""
+    oxides = [
+        f"{name} = {oxide.molar_mass} {'flux' if oxide.is_flux else 'non-flux'}"
+        for name, oxide in glaze.oxides.items()
+    ]
+    ingredients = []
     for name, ingredient in glaze.ingredients.items():
-        lines += [f"[ingredient {name}]", f"basis = {ingredient.basis}", f"loss = {ingredient.loss}"]
-        lines += [f"{oxide} = {percent}" for oxide, percent in ingredient.percentages.items()]
-    for title, portions in [("base", glaze.base), ("additions", glaze.additions)]:
-        lines += [f"[{title}]"] + [f"{name} = {weight}" for name, weight in portions]
-    return "\n".join(lines)
+        lines = [f"{oxide} = {percent}" for oxide, percent in ingredient.percentages.items()]
+        for line in [f"basis = {ingredient.basis}", f"loss = {ingredient.loss}"]:
+            lines.insert(rng.randint(0, len(lines)), line)
+        ingredients.append([f"[ingredient {name}]"] + lines)
+    kinds = [in_pieces("[oxides]", oxides), ingredients]
+    for title, portions in [("[base]", glaze.base), ("[additions]", glaze.additions)]:
+        kinds.append(in_pieces(title, [f"{name} = {weight}" for name, weight in portions]))
+
+    lines = []
+    while any(kinds):
+        for line in rng.choice([kind for kind in kinds if kind]).pop(0):
+            lines += rng.choice([[line]] * 8 + [["", line], [f"# {line}", line]])
+    return rng.choice(["\n", "\r\n"]).join(lines)
 
 
 def moles(glaze, portions):
@@ -66,12 +93,29 @@ def rounded(value, places):
     return f"{whole}.{part:0{places}}" if places else str(whole)
 
 
+class Refusal(Exception):
+    """Holds the kind of refusal, and its message."""
+
+
+def check_names(glaze, portions, part):
+    for name, _ in portions:
+        if name not in glaze.ingredients:
+            raise Refusal(f"unknown ingredient in the {part}", f'unknown ingredient "{name}"')
+        for oxide in glaze.ingredients[name].percentages:
+            if oxide not in glaze.oxides:
+                message = f'"{name}" lists the oxide "{oxide}", which has no molar mass'
+                raise Refusal(f"unknown oxide in the {part}", message)
+
+
 def expected_lines(glaze, places):
-    """Returns the report without its padding, or None if the base has no flux."""
+    """Returns the report without its padding, or raises a Refusal."""
+    check_names(glaze, glaze.base, "base")
     base = moles(glaze, glaze.base)
     flux = sum(count for oxide, count in base.items() if glaze.oxides[oxide].is_flux)
     if flux == 0:
-        return None
+        message = "the base recipe has no flux, so it can't be scaled to one mole of flux"
+        raise Refusal("no flux", message)
+    check_names(glaze, glaze.additions, "additions")
 
     def table(totals):
         rows = [
@@ -89,26 +133,49 @@ def expected_lines(glaze, places):
     return lines
 
 
+def expected_warnings(glaze):
+    used = {name for name, _ in glaze.base + glaze.additions}
+    lines = []
+    for name, ingredient in glaze.ingredients.items():
+        total = sum(map(Decimal, ingredient.percentages.values()), Decimal(0))
+        parts = "fired percentages"
+        if ingredient.basis == "raw":
+            total += Decimal(ingredient.loss)
+            parts = "raw percentages and loss"
+        if name in used and not 98 <= total <= 102:
+            doubt = f'the {parts} of "{name}" total {total.normalize():f}%'
+            lines.append(f"glaze: warning: {doubt}, so check them and its basis")
+    return lines
+
+
 def check(glaze, places):
-    """Returns whether the glaze has a formula."""
+    """Returns "converted", or the kind of refusal."""
     text = recipe_file(glaze)
     command = [os.environ["PROGRAM"], "--places", str(places)]
     run = subprocess.run(command, input=text, capture_output=True, text=True, timeout=60)
     context = f"{text[:2000]}\n{run.stdout[:2000]}\n{run.stderr[:2000]}"
-    expected = expected_lines(glaze, places)
-    if expected is None:
-        assert (run.returncode, run.stdout) == (1, "") and "no flux" in run.stderr, context
-        return False
+    try:
+        expected = expected_lines(glaze, places)
+    except Refusal as refusal:
+        kind, message = refusal.args
+        assert (run.returncode, run.stdout, run.stderr) == (1, "", f"glaze: {message}\n"), context
+        return kind
     assert run.returncode == 0, context
     assert [" ".join(line.split()) for line in run.stdout.splitlines()] == expected, context
-    return True
+    assert run.stderr.splitlines() == expected_warnings(glaze), context
+    return "converted"
 
 
-converted = 0
-for _ in range(300):
-    small = make_glaze(rng.randint(1, 8), rng.randint(1, 5), rng.randint(0, 8), rng.randint(0, 3))
-    converted += check(small, rng.randint(0, 18))
+def small_glaze():
+    return make_glaze(rng.randint(1, 8), rng.randint(1, 5), rng.randint(0, 8), rng.randint(0, 3))
+
+
+converted = sum(check(small_glaze(), rng.randint(0, 18)) == "converted" for _ in range(300))
 assert 100 < converted < 280, f"{converted} of 300 converted, so one outcome is hardly tried"
 
+# A short base often leaves an unknown name for the additions alone.
+outcomes = Counter(check(with_unknown_names(make_glaze(4, 5, 2, 3)), 3) for _ in range(300))
+assert len(outcomes) == 6 and min(outcomes.values()) >= 5, f"an outcome is hardly tried: {outcomes}"
+
 # Far more than any studio has.
-assert check(make_glaze(200, 5000, 20_000, 200), 18)
+assert check(make_glaze(200, 5000, 20_000, 200), 18) == "converted"

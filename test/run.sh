@@ -44,6 +44,12 @@ END
 expect_exit 0 "$PROGRAM" lime.glaze
 diff expected out
 
+# A full disk mustn't pass for a formula that was written.
+if [ -c /dev/full ]; then
+  expect_exit 3 sh -c '"$PROGRAM" lime.glaze > /dev/full'
+  expect_text err 'the output is incomplete'
+fi
+
 echo 'Flint = 5' >> lime.glaze
 expect_exit 1 "$PROGRAM" < lime.glaze
 expect_text err 'unknown ingredient "Flint"'
