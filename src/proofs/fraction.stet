@@ -9,12 +9,7 @@ proof fn digits_split_at_the_point(whole: Int, part: Int, places: Int) {
     == decimal(whole) + zero_padded(part, places)
 
   last_digit_splits_off(whole * pow10(places) + part, places)
-  prove (whole * pow10(places) + part) / 10 == whole * pow10(places - 1) + part / 10
-  prove (whole * pow10(places) + part) % 10 == part % 10
-  if places > 1 {
-    last_digit_splits_off(part, places - 1)
-    digits_split_at_the_point(whole, part / 10, places - 1)
-  }
+  if places > 1 { digits_split_at_the_point(whole, part / 10, places - 1) }
 }
 
 proof fn last_digit_splits_off(n: Int, width: Int) {
