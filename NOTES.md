@@ -23,6 +23,8 @@
 - A line that begins with `#` and a digit is an entry if it has an `=`, and otherwise a comment. An
   ingredient whose name begins with `#` and no digit is refused, since no recipe could list it.
 - An ingredient that's in the base twice counts twice, and one that's added twice is reported twice.
+- A second `[base]`, `[additions]` or `[oxides]` section adds to the first.
+- A line ends at LF or CR LF. A CR by itself doesn't end one, or a comment.
 - An oxide, an ingredient or a line of an analysis that's defined twice is refused.
 - An unknown ingredient is refused even if its weight is 0.
 - An oxide with no molar mass is refused only if the recipe uses an ingredient that lists it.

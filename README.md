@@ -91,11 +91,35 @@ Proved of the library's exact results, for every catalog and recipe:
 - Additions never shift the base's formula.
 - A recipe is refused just when its base leaves no flux, or it uses an ingredient or an oxide that
   isn't in the catalog.
-- Rounding picks the nearest value, and a half goes up.
+- The reason is a true one: a name that it gives is used by the recipe and missing from the catalog.
+  It blames a lack of flux only if the whole base is known, and an addition only if nothing is wrong
+  with the base.
+- `to_fixed` writes the exact value, rounded once to the nearest digit, with a half going up.
+  `equals` is true just when two values are the same.
+- Each ingredient of the recipe that's more than two points from 100% gets one doubt from `find`,
+  with its true total, and no other gets any.
 
-Only tested: reading the file, which reason a refusal gives, the warnings, and writing out the
-digits and tables. test/reference.py compares every printed digit with a separate calculation, on
-generated recipes of up to 20,000 lines.
+Proved of every file that `parse` accepts:
+- Only blank lines and comments are skipped.
+- The base and the additions have just the lines of their sections, in order, with the weights as
+  written, however many such sections there are.
+- The catalog has each oxide and ingredient as it was written, and no definition replaces another.
+  Each ingredient stated its basis and its loss.
 
-The proofs are about calls that return. That nothing panics is only tested, and they rely on the
-claims of Stet's big integers.
+It's also proved that `parse`, `convert`, `unity_formula`, `to_fixed` and `render` never panic,
+short of running out of memory or stack.
+
+Only tested:
+- That a well-formed file is accepted, and the line and reason given for one that isn't.
+- Which unknown name is given, if the base has several or the additions do.
+- The wording of refusals and warnings, and which numbers go where in the tables.
+- The command itself: that it prints what the library returns, its options and its exit codes.
+
+test/reference.py compares the command's tables, warnings and refusals of a recipe with a separate
+calculation, on generated files of up to 20,000 recipe lines.
+
+Checked at run time: the total for a warning panics if it overflows, which takes an analysis of over
+90 million oxides.
+
+The proofs are about calls that return. They rely on Stet's own libraries for big integers, and for
+reading decimals, splitting lines and trimming spaces.
