@@ -86,6 +86,18 @@ test "#6 Tile kaolin is counted, or refused if it's unknown, but never skipped" 
   })
 }
 
+test "a line that's hidden behind an odd line break is refused, and not lost" with scenarios {
+  line_break = each("\r", "\u{b}", "\u{c}", "\u{85}", "\u{2028}", "\u{2029}")
+  reason = "has a line break in it that isn't LF or CR LF, so what follows could be missed"
+  with_tool(() => {
+    expect run_command("", input: celadon.replace("Silica = ", "# Glass{line_break}Silica = "))
+      == refusal("line 5: {reason}")
+    expect run_command("", input: celadon.replace("[add", "# Color{line_break}[add"))
+      == refusal("line 9: {reason}")
+    expect run_command("", input: celadon.replace("\n", line_break)) == refusal("line 1: {reason}")
+  })
+}
+
 test "a file that can't be read exits with 2" with scenarios {
   with_tool(() => {
     expect run_command("x")
