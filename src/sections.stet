@@ -21,6 +21,11 @@ pub fn split(text: Str) -> List<Section> {
     every section in result { is_taken_from(section, given) }
   }
 
+  // Nothing that an editor could show as a line of its own is hidden in another, such as a comment.
+  claim if succeeds {
+    every line in given { is_one_line(unicode.trim(line)) }
+  }
+
   var sections = List<Section>()
   lines = text.trim_prefix("\u{feff}").lines()
   for index, untrimmed in lines {
@@ -63,6 +68,16 @@ pub spec fn lines_with_content(lines: [Str]) -> [Int] {
   is_skipped =
     content.size == 0 or (content[0] == '#' and not (content.has('=') and '0' <= content[1] <= '9'))
   lines_with_content(lines[..lines.size - 1]) + if is_skipped { [] } else { [lines.size] }
+}
+
+// It has none of the breaks that Unicode makes mandatory, besides the LF that lines are split at.
+pub spec fn is_one_line(content: Str) -> Bool {
+  not (content.contains("\r")
+    or content.contains("\u{b}")
+    or content.contains("\u{c}")
+    or content.contains("\u{85}")
+    or content.contains("\u{2028}")
+    or content.contains("\u{2029}"))
 }
 
 // The title and the entries are what the lines with their numbers say.
