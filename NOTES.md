@@ -24,7 +24,8 @@
   ingredient whose name begins with `#` and no digit is refused, since no recipe could list it.
 - An ingredient that's in the base twice counts twice, and one that's added twice is reported twice.
 - A second `[base]`, `[additions]` or `[oxides]` section adds to the first.
-- A line ends at LF or CR LF. A CR by itself doesn't end one, or a comment.
+- A line ends at LF or CR LF. One that has another kind of line break inside it, such as a CR by
+  itself or U+2028, is refused, even if it's a comment.
 - An oxide, an ingredient or a line of an analysis that's defined twice is refused.
 - An unknown ingredient is refused even if its weight is 0.
 - An oxide with no molar mass is refused only if the recipe uses an ingredient that lists it.

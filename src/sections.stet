@@ -11,6 +11,10 @@ pub Mistake is Shown {
   fn text(self) -> Text { "line {@line}: {@reason}" }
 }
 
+// Some editors start a new line at these, and some don't. Either guess could be wrong about what a
+// comment covers, so a line that has one inside it is refused.
+const odd_breaks: List<Text> = ["\r", "\u{b}", "\u{c}", "\u{85}", "\u{2028}", "\u{2029}"]
+
 pub fn split(text: Str) -> List<Section> {
   spec given = text.trim_prefix("\u{feff}").lines()
 
@@ -34,6 +38,13 @@ pub fn split(text: Str) -> List<Section> {
 
     line = index + 1
     content = unicode.trim(untrimmed)
+    if odd_breaks.any(odd_break => content.contains(odd_break)) {
+      fail Mistake {
+        line,
+        reason: "has a line break in it that isn't LF or CR LF, so what follows could be missed",
+      }
+    }
+
     if content.is_empty() or is_comment(content) { continue }
 
     if title_of(content) is some(title) {

@@ -27,6 +27,11 @@ test "a byte-order mark, CR LF and no-break spaces change nothing" {
   expect split("\u{feff}[base]\r\nSilica\u{a0}= 1\r\n") == split("[base]\nSilica = 1")
 }
 
+test "an odd line break at either end of a line hides nothing, and is allowed" {
+  odd = each("\r", "\u{b}", "\u{c}", "\u{85}", "\u{2028}", "\u{2029}")
+  expect split("{odd}[base]{odd}\r\n{odd}\nA = 1{odd}") == split("[base]\n\nA = 1")
+}
+
 test "a line that's neither a title nor an entry is refused" {
   line = each("Silica 20", "= 20", "Silica =", "[additions")
   expect split("[base]\n{line}") fails Mistake {
