@@ -86,6 +86,15 @@ test "#6 Tile kaolin is counted, or refused if it's unknown, but never skipped" 
   })
 }
 
+test "a slip in the line for #6 Tile is refused, as it is for any other name" with scenarios {
+  line = each("#6 Tile 10", "#6 Tile: 10", "#6 Tile\t10", "#6 Tile")
+  input = celadon.replace("Kaolin = 10", line).replace("Kaolin", "#6 Tile")
+  with_tool(() => {
+    expect run_command("", input: input)
+      == refusal(`line 7: expected "name = value", or a space after the # if this is a comment`)
+  })
+}
+
 test "a line that's hidden behind an odd line break is refused, and not lost" with scenarios {
   line_break = each("\r", "\u{b}", "\u{c}", "\u{85}", "\u{2028}", "\u{2029}")
   reason = "has a line break in it that isn't LF or CR LF, so what follows could be missed"
