@@ -125,3 +125,14 @@ test "an ingredient is refused if its line in a recipe would be skipped as a com
   expect mistake_in("[ingredient {name}]\nbasis = raw\nloss = 0")
     == "line 1: \"{name}\" needs another name, since a line that begins so is a comment"
 }
+
+test "a line that begins with an ingredient's name is counted or refused, whatever follows" (
+  more_name: Text,
+  rest_of_line: Text,
+) {
+  start = each("A", "#", "#A", "# ", "#0", "#9")
+  header = "[ingredient {start}{more_name}]\nbasis = raw\nloss = 0\n[base]\n"
+  name = parse(header).catalog.ingredients.keys()[0] catch _ { return }
+  recipe = parse(header + name + rest_of_line).recipe catch _ { return }
+  expect not recipe.base.is_empty()
+}
