@@ -20,8 +20,7 @@
 
 ## Other rules that a user would notice
 - Names have to match exactly, including their case. They can't contain `=`.
-- A line that begins with `#` and a digit is an entry if it has an `=`, and otherwise a comment. An
-  ingredient whose name begins with `#` and no digit is refused, since no recipe could list it.
+- An ingredient whose name begins with `#` and no digit is refused, since no recipe could list it.
 - An ingredient that's in the base twice counts twice, and one that's added twice is reported twice.
 - A second `[base]`, `[additions]` or `[oxides]` section adds to the first.
 - A line ends at LF or CR LF. One that has another kind of line break inside it, such as a CR by

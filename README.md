@@ -61,8 +61,8 @@ if the output was lost. The reason goes to standard error.
     taken off the weight first.
 - If such a total is more than two points from 100, there's a warning, since the basis may be wrong.
 - A number has at most 9 decimals, and can be up to 9 billion.
-- A comment takes a whole line, and begins with `#`. But `#` and a digit can begin a name, so
-  `#6 Tile = 20` is part of the recipe. To comment out a line, put `#` and a space before it.
+- A comment takes a whole line, and begins with `#`. But `#` and a digit begin a name, as in
+  `#6 Tile = 20`, and never a comment. To comment out a line, put `#` and a space before it.
 - Sections may come in any order, so you can keep your oxides and ingredients in a file of their
   own, and pipe both files in with `cat`.
 

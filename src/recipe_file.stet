@@ -48,7 +48,7 @@ pub fn parse(text: Str) -> RecipeFile {
       ("ingredient", some(rest)) => {
         name = unicode.trim(rest)
         if catalog.ingredients.has(name) { fail given_twice(section.line, name) }
-        if sections.is_comment("{name} = 1") { fail unusable_name(section.line, name) }
+        if sections.is_comment(name) { fail unusable_name(section.line, name) }
         catalog.ingredients[name] = read_ingredient(name, section)
       }
       ("base", none) => recipe.base.append(read_portions(section.entries))

@@ -133,6 +133,6 @@ test "a line that begins with an ingredient's name is counted or refused, whatev
   start = each("A", "#", "#A", "# ", "#0", "#9")
   header = "[ingredient {start}{more_name}]\nbasis = raw\nloss = 0\n[base]\n"
   name = parse(header).catalog.ingredients.keys()[0] catch _ { return }
-  recipe = parse(header + name + rest_of_line).recipe catch _ { return }
+  recipe = parse(header + name + each(rest_of_line[..], " = 1")).recipe catch _ { return }
   expect not recipe.base.is_empty()
 }

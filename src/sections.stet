@@ -52,8 +52,7 @@ pub fn split(text: Str) -> List<Section> {
       continue
     }
 
-    entry = entry_of(line, content)
-      else fail Mistake { line, reason: "expected \"name = value\" or \"[section]\"" }
+    entry = entry_of(line, content) else fail not_an_entry(line, content)
     edit section = sections.last()
       else fail Mistake { line, reason: "expected a section, such as [base], before this line" }
     section.entries.push(entry)
@@ -63,10 +62,17 @@ pub fn split(text: Str) -> List<Section> {
 }
 
 // A comment has to be a whole line, because names such as "OM #4" have a # in them. Some even begin
-// with one, so "#6 Tile = 20" is an entry.
+// with one, so "#6 Tile" is never a comment, whatever follows it.
 pub fn is_comment(content: Str) -> Bool {
-  is_numbered_entry = content.get(1) is some('0'..='9') and content.has('=')
-  content.starts_with("#") and not is_numbered_entry
+  content.starts_with("#") and content.get(1) is not some('0'..='9')
+}
+
+fn not_an_entry(line: Int, content: Str) -> Mistake {
+  if content.starts_with("#") {
+    Mistake { line, reason: `expected "name = value", or a space after the # if this is a comment` }
+  } else {
+    Mistake { line, reason: `expected "name = value" or "[section]"` }
+  }
 }
 
 pub spec fn line_numbers(sections: [Section]) -> [Int] {
@@ -77,7 +83,7 @@ pub spec fn lines_with_content(lines: [Str]) -> [Int] {
   last = lines.last() else return []
   content = unicode.trim(last)
   is_skipped =
-    content.size == 0 or (content[0] == '#' and not (content.has('=') and '0' <= content[1] <= '9'))
+    content.size == 0 or (content[0] == '#' and not (content.size > 1 and '0' <= content[1] <= '9'))
   lines_with_content(lines[..lines.size - 1]) + if is_skipped { [] } else { [lines.size] }
 }
 

@@ -19,8 +19,15 @@ test "a name that begins with # and a digit isn't taken for a comment" {
 
 test "any other line that begins with # is a comment" {
   comment =
-    each("#", "#=", "# 6 Tile = 20", "#Silica = 20", "##6 Tile = 20", "#1 test", "  #[base]")
+    each("#", "#=", "# 6 Tile = 20", "#Silica = 20", "##6 Tile = 20", "# 1 test", "  #[base]")
   expect split("[base]\n{comment}") == split("[base]")
+}
+
+test "a line that begins with # and a digit has to be an entry" {
+  expect split("[base]\n{each("#1 test", "#6 Tile =")}") fails Mistake {
+    line: 2,
+    reason: `expected "name = value", or a space after the # if this is a comment`,
+  }
 }
 
 test "a byte-order mark, CR LF and no-break spaces change nothing" {
