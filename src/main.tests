@@ -29,6 +29,13 @@ test "a recipe is read from a file or from standard input" with scenarios {
   })
 }
 
+test "two files that each have a byte-order mark can be piped in together" with scenarios {
+  input = "\u{feff}" + celadon.replace("[oxides]", "\u{feff}[oxides]")
+  with_tool(() => {
+    expect run_command("", input: input) == CommandResult { stdout: celadon_report }
+  })
+}
+
 test "--places sets the rounding" with scenarios {
   with_tool(() => {
     expect run_command("celadon --places 1").stdout.contains("  SiO2   3.9\n")
