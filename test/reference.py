@@ -53,8 +53,17 @@ def in_pieces(title, lines):
     return [[title] + lines[start:end] for start, end in zip([0] + cuts, cuts + [len(lines)])]
 
 
+def as_saved(lines):
+    """Returns a file as some editor might write it."""
+    ending = rng.choice(["\n", "\r\n"])
+    return rng.choice(["", "\ufeff"]) + "".join(line + ending for line in lines)
+
+
 def recipe_file(glaze):
-    """Mixes up the sections, but keeps the order within each kind, since the output follows it."""
+    """Returns the glaze as one or more files, joined together.
+
+    It mixes up the sections, but keeps the order within each kind, since the output follows it.
+    """
     oxides = [
         f"{name} = {oxide.molar_mass} {'flux' if oxide.is_flux else 'non-flux'}"
         for name, oxide in glaze.oxides.items()
@@ -69,11 +78,14 @@ def recipe_file(glaze):
     for title, portions in [("[base]", glaze.base), ("[additions]", glaze.additions)]:
         kinds.append(in_pieces(title, [f"{name} = {weight}" for name, weight in portions]))
 
-    lines = []
+    files = [[]]
     while any(kinds):
+        if rng.random() < 0.2:
+            files.append([])
         for line in rng.choice([kind for kind in kinds if kind]).pop(0):
-            lines += rng.choice([[line]] * 8 + [["", line], [f"# {line}", line]])
-    return rng.choice(["\n", "\r\n"]).join(lines)
+            files[-1] += rng.choice([[line]] * 8 + [["", line], [f"# {line}", line]])
+    *others, last = [as_saved(lines) for lines in files if lines]
+    return "".join(others) + rng.choice([last, last.rstrip()])
 
 
 def moles(glaze, portions):
@@ -152,7 +164,7 @@ def check(glaze, places):
     """Returns "converted", or the kind of refusal."""
     text = recipe_file(glaze)
     command = [os.environ["PROGRAM"], "--places", str(places)]
-    run = subprocess.run(command, input=text, capture_output=True, text=True, timeout=60)
+    run = subprocess.run(command, input=text, capture_output=True, encoding="utf-8", timeout=60)
     context = f"{text[:2000]}\n{run.stdout[:2000]}\n{run.stderr[:2000]}"
     try:
         expected = expected_lines(glaze, places)
