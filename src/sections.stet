@@ -16,7 +16,7 @@ pub Mistake is Shown {
 const odd_breaks: List<Text> = ["\r", "\u{b}", "\u{c}", "\u{85}", "\u{2028}", "\u{2029}"]
 
 pub fn split(text: Str) -> List<Section> {
-  spec given = text.trim_prefix("\u{feff}").lines()
+  spec given = text.lines()
 
   // Only blank lines and comments are skipped. Each other line is there once, in the file's order,
   // so an entry is in the section whose title is the last one above it.
@@ -27,17 +27,19 @@ pub fn split(text: Str) -> List<Section> {
 
   // Nothing that an editor could show as a line of its own is hidden in another, such as a comment.
   claim if succeeds {
-    every line in given { is_one_line(unicode.trim(line)) }
+    every line in given { is_one_line(content_of(line)) }
   }
 
   var sections = List<Section>()
-  lines = text.trim_prefix("\u{feff}").lines()
+  lines = text.lines()
   for index, untrimmed in lines {
     invariant line_numbers(sections) == lines_with_content(lines[..index])
     invariant every section in sections { is_taken_from(section, lines) }
 
     line = index + 1
-    content = unicode.trim(untrimmed)
+
+    // Any line may be the first of a file that was joined on, and so have a byte-order mark.
+    content = unicode.trim(untrimmed.trim_prefix("\u{feff}"))
     if odd_breaks.any(odd_break => content.contains(odd_break)) {
       fail Mistake {
         line,
@@ -45,7 +47,12 @@ pub fn split(text: Str) -> List<Section> {
       }
     }
 
-    if content.is_empty() or is_comment(content) { continue }
+    is_skipped = content.is_empty() or is_comment(content)
+
+    // Without this step, the first invariant takes a long search.
+    prove lines_with_content(lines[..line])
+      == lines_with_content(lines[..index]) + if is_skipped { [] } else { [line] }
+    if is_skipped { continue }
 
     if title_of(content) is some(title) {
       sections.push(Section { line, title, entries: [] })
@@ -75,13 +82,15 @@ fn not_an_entry(line: Int, content: Str) -> Mistake {
   }
 }
 
+pub spec fn content_of(line: Str) -> Str { unicode.trim(line.trim_prefix("\u{feff}")) }
+
 pub spec fn line_numbers(sections: [Section]) -> [Int] {
   sections.flat_map(section => [section.line] + section.entries.map(entry => entry.line))
 }
 
 pub spec fn lines_with_content(lines: [Str]) -> [Int] {
   last = lines.last() else return []
-  content = unicode.trim(last)
+  content = content_of(last)
   is_skipped =
     content.size == 0 or (content[0] == '#' and not (content.size > 1 and '0' <= content[1] <= '9'))
   lines_with_content(lines[..lines.size - 1]) + if is_skipped { [] } else { [lines.size] }
@@ -100,9 +109,9 @@ pub spec fn is_one_line(content: Str) -> Bool {
 // The title and the entries are what the lines with their numbers say.
 pub spec fn is_taken_from(section: Section, lines: [Str]) -> Bool {
   lines.get(section.line - 1) is some(heading)
-    and is_title(unicode.trim(heading), section.title)
+    and is_title(content_of(heading), section.title)
     and every entry in section.entries {
-      lines.get(entry.line - 1) is some(line) and is_entry(unicode.trim(line), entry)
+      lines.get(entry.line - 1) is some(line) and is_entry(content_of(line), entry)
     }
 }
 
