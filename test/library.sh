@@ -10,3 +10,40 @@ stet add "$glaze/src" studio/glaze
 sed 's|/src/glaze|studio/glaze|; s|/src/|studio/glaze/|' "$glaze/examples/lime.stet" > src/main.stet
 stet run src/main.stet > out
 echo 'CaO 1.00, SiO2 2.50' | diff - out
+
+# Each module in README.md's table can be used, and its failures can be caught.
+cat > src/main.stet <<'END'
+import studio/glaze { Refusal }
+import studio/glaze/doubts { Doubt }
+import studio/glaze/fraction { Fraction }
+import studio/glaze/recipe_file
+import studio/glaze/report
+import studio/glaze/sections { Mistake }
+
+fn answer(text: Str) -> Text {
+  file = recipe_file.parse(text) catch Mistake(mistake) { return "mistake at {mistake.line}" }
+  conversion = glaze.convert(file.catalog, file.recipe) catch Refusal(refusal) {
+    return "{refusal}"
+  }
+
+  moles: Fraction = glaze.unity_formula(file.catalog, file.recipe.base)[0].moles
+  warnings: List<Doubt> = doubts.find(file.catalog, file.recipe)
+  "{report.render(conversion, 1)}{moles.equals(moles)} {warnings[0].ingredient}"
+}
+
+fn main() {
+  Console.print(answer("?"))
+  Console.print(answer("[base]\nA = 1"))
+  lime = "[oxides]\nCaO = 56 flux\n[ingredient A]\nbasis = raw\nloss = 0\nCaO = 56"
+  Console.print(answer("{lime}\n[base]\nA = 1"))
+}
+END
+
+stet run src/main.stet > out
+diff - out <<'END'
+mistake at 1
+unknown ingredient "A"
+Unity formula, in moles
+  CaO  1.0  flux
+true A
+END
