@@ -68,8 +68,11 @@ if the output was lost. The reason goes to standard error.
 
 ## The library
 
-[examples/lime.stet](examples/lime.stet) is a whole program to start from. None of these modules
-reads or writes anything itself.
+In your own project, run `stet add PATH/src studio/glaze`, where PATH is this folder and `studio` is
+any scope that you like. Then write `import studio/glaze`, `import studio/glaze/catalog` and so on.
+
+[examples/lime.stet](examples/lime.stet) is a whole program to start from, once you change its
+imports to those. None of these modules reads or writes anything itself.
 
 | In src/ | What it has |
 |-|-|
@@ -77,6 +80,7 @@ reads or writes anything itself.
 | catalog.stet | `Catalog`, `Oxide` and `Ingredient` |
 | fraction.stet | The exact results, with `to_fixed(places)` and `equals` |
 | recipe_file.stet | `parse(text)`, which returns a catalog and a recipe |
+| sections.stet | `Mistake`, the line and the reason that `parse` fails with |
 | doubts.stet | `find(catalog, recipe)`, which returns the warnings |
 | report.stet | `render(conversion, places)`, which returns the tables |
 

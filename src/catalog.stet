@@ -1,4 +1,7 @@
 // What the user knows about oxides and ingredients, and what an ingredient leaves after firing.
+
+pub module
+
 import big { Integer }
 
 pub type Number = Decimal(9)

@@ -2,6 +2,9 @@
 // marked raw total too much, and raw ones that are marked fired total too little.
 //
 // They aren't refused, because a true analysis may be partial, or pass 100% if it lists fluorine.
+
+pub module
+
 import ./catalog { Basis, Catalog, Ingredient, Number }
 import ./glaze { Recipe, is_used }
 

@@ -1,4 +1,7 @@
 // Exact fractions, so that nothing is rounded until it's shown.
+
+pub module
+
 import big { Integer }
 
 part proofs/fraction

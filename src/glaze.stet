@@ -1,5 +1,8 @@
 // Converts a glaze recipe into its unity formula: the moles of each oxide that firing leaves,
 // scaled so that the fluxes total one.
+
+pub module
+
 import big { Integer }
 import ./catalog { Catalog, Weight, oxide_left }
 import ./fraction { Fraction }
@@ -36,7 +39,7 @@ pub Refusal is Shown {
 }
 
 // Returns the base's unity formula, and beside it what each addition brings.
-pub fn convert(catalog: Catalog, recipe: Recipe) -> Conversion {
+pub fn convert(catalog: Catalog, recipe: Recipe) -> Conversion fails Refusal {
   claim never panics except ["deep recursion"]  // Big integers multiply and divide by recursion.
   claim succeeds
     == (is_known(catalog, recipe.base)
@@ -84,7 +87,7 @@ pub proof fn additions_never_shift_the_base(catalog: Catalog, one: Recipe, other
 }
 
 // Returns an amount for each oxide in the catalog, in its order, even if there's none of it.
-pub fn unity_formula(catalog: Catalog, base: [Portion]) -> List<Amount> {
+pub fn unity_formula(catalog: Catalog, base: [Portion]) -> List<Amount> fails Refusal {
   claim never panics except ["deep recursion"]
   claim succeeds == (is_known(catalog, base) and has_flux(catalog, base))
   claim if is_known(catalog, base) and not has_flux(catalog, base) { fails Refusal.no_flux }

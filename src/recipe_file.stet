@@ -1,5 +1,8 @@
 // Reads a recipe file, which holds a recipe and the catalog that it needs. README.md has the
 // layout.
+
+pub module
+
 import unicode
 import ./catalog { Basis, Catalog, Ingredient, MolarMass, Number, Oxide, Percent, Weight }
 import ./glaze { Portion, Recipe }
@@ -8,7 +11,7 @@ import ./sections { Entry, Mistake, Section }
 pub data RecipeFile { catalog: Catalog, recipe: Recipe }
 
 // Fails with the line of a mistake. Names in the recipe aren't looked up until it's converted.
-pub fn parse(text: Str) -> RecipeFile {
+pub fn parse(text: Str) -> RecipeFile fails Mistake {
   claim never panics
 
   // No line of the recipe is lost, repeated, or moved between the base and the additions.

@@ -1,4 +1,7 @@
 // Lays out a conversion for a person to read.
+
+pub module
+
 import printf
 import unicode
 import ./fraction { Places }

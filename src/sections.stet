@@ -1,4 +1,7 @@
 // Splits a file into `[title]` sections of `name = value` entries.
+
+pub module
+
 import unicode
 
 pub data Entry { line: Int, name: Str, value: Str }
@@ -15,7 +18,7 @@ pub Mistake is Shown {
 // comment covers, so a line that has one inside it is refused.
 const odd_breaks: List<Text> = ["\r", "\u{b}", "\u{c}", "\u{85}", "\u{2028}", "\u{2029}"]
 
-pub fn split(text: Str) -> List<Section> {
+pub fn split(text: Str) -> List<Section> fails Mistake {
   spec given = text.lines()
 
   // Only blank lines and comments are skipped. Each other line is there once, in the file's order,
