@@ -64,7 +64,8 @@ if the output was lost. The reason goes to standard error.
 - A comment takes a whole line, and begins with `#`. But `#` and a digit begin a name, as in
   `#6 Tile = 20`, and never a comment. To comment out a line, put `#` and a space before it.
 - Sections may come in any order, so you can keep your oxides and ingredients in a file of their
-  own, and pipe both files in with `cat`.
+  own, and pipe both files in: `awk 1 catalog recipe | tmp/main`. With `cat`, a file that doesn't end
+  in a line break runs into the next, and a comment at its end would hide the next one's first line.
 
 ## The library
 
