@@ -7,6 +7,12 @@
 - **What if an analysis doesn't total 100%?** Published ones seldom do, and some are partial. It's
   used as given, and never rescaled or refused. If it's more than two points off, which is how a
   wrong basis shows, there's a warning. The two points are our choice.
+- **Should a comment need a space after its `#`?** `#Silica = 20` is taken as commented out, so
+  `#OM4 = 20` is skipped too, without a word, even if it was meant as an ingredient. Needing the
+  space would catch that, but would refuse lines that are commented out in the usual way.
+- **Should the command take several files?** It takes one, so a separate catalog has to be piped in
+  with the recipe. Line numbers then count from the top of both, and `cat` can hide a line, as
+  README.md warns. Reading each file by itself would mend both.
 
 ## Rules that must always hold
 1. The fluxes in my unity formula total exactly one mole.

@@ -105,7 +105,8 @@ Proved of the library's exact results, for every catalog and recipe:
   with its true total, and no other gets any.
 
 Proved of every file that `parse` accepts:
-- Only blank lines and comments are skipped.
+- Only blank lines and comments are skipped, and no odd line break hides a line inside a comment.
+  `#OM4 = 20` is a comment, and no line that begins with `#` and a digit is.
 - The base and the additions have just the lines of their sections, in order, with the weights as
   written, however many such sections there are.
 - The catalog has each oxide and ingredient as it was written, and no definition replaces another.
@@ -119,6 +120,7 @@ Only tested:
 - Which unknown name is given, if the base has several or the additions do.
 - The wording of refusals and warnings, and which numbers go where in the tables.
 - The command itself: that it prints what the library returns, its options and its exit codes.
+- That another project can add the library and call it.
 
 test/reference.py compares the command's tables, warnings and refusals of a recipe with a separate
 calculation, on generated files of up to 20,000 recipe lines.
