@@ -136,3 +136,13 @@ test "a line that begins with an ingredient's name is counted or refused, whatev
   recipe = parse(header + name + each(rest_of_line[..], " = 1")).recipe catch _ { return }
   expect not recipe.base.is_empty()
 }
+
+test "a tab or a no-break space may follow a molar mass" {
+  space = each("\t", "\u{a0}")
+  expect parse("[oxides]\nMgO = 40{space}flux") == parse("[oxides]\nMgO = 40 flux")
+}
+
+test "a tab or a no-break space may follow [ingredient" {
+  file = parse("[ingredient{each("\t", "\u{a0}")}Ball clay]\nbasis = raw\nloss = 0")
+  expect file.catalog.ingredients.keys() == ["Ball clay"]
+}
