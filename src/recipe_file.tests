@@ -146,3 +146,43 @@ test "a tab or a no-break space may follow [ingredient" {
   file = parse("[ingredient{each("\t", "\u{a0}")}Ball clay]\nbasis = raw\nloss = 0")
   expect file.catalog.ingredients.keys() == ["Ball clay"]
 }
+
+// Each of Unicode's spaces, apart from those that break a line.
+const spaces: Str = " \t\u{a0}\u{1680}\u{2000}\u{2001}\u{2002}\u{2003}\u{2004}\u{2005}\u{2006}"
+  + "\u{2007}\u{2008}\u{2009}\u{200a}\u{202f}\u{205f}\u{3000}"
+
+test "outside a name, any run of spaces reads as a plain space does" {
+  layout = """
+    _[_oxides_]_
+    _MgO_=_40_flux_
+    _SiO2_=_60_non-flux_
+    _
+    _#_A comment_
+    _[_ingredient_Talc_]_
+    _basis_=_raw_
+    _loss_=_5_
+    _MgO_=_32_
+    _[_base_]_
+    _Talc_=_20_
+    _[_additions_]_
+    _Talc_=_1_
+    """
+  gap = "{each(spaces.char_list())}{each("", " ", "\t", "\u{a0}")}"
+  expect parse(layout.replace("_", gap)) == parse(layout.replace("_", " "))
+}
+
+test "inside a name, each kind of space is kept as it was written" {
+  name = "Ball{each(spaces.char_list())}clay"
+  file = parse("""
+    [oxides]
+    {name} = 1 flux
+    [ingredient {name}]
+    basis = raw
+    loss = 0
+    [base]
+    {name} = 1
+    """)
+  expect file.catalog.oxides.keys() == [name]
+  expect file.catalog.ingredients.keys() == [name]
+  expect file.recipe.base[0].ingredient == name
+}
