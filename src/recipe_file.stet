@@ -38,8 +38,8 @@ pub fn parse(text: Str) -> RecipeFile fails Mistake {
     invariant gives_oxides(entries_under("oxides", found[..at]), catalog.oxides)
     invariant gives_ingredients(ingredient_sections(found[..at]), catalog.ingredients)
 
-    match section.title.cut(' ') {
-      ("oxides", none) => for done, entry in section.entries {
+    match section.title {
+      "oxides" => for done, entry in section.entries {
         invariant gives_oxides(
           entries_under("oxides", found[..at]) + section.entries[..done],
           catalog.oxides,
@@ -48,17 +48,13 @@ pub fn parse(text: Str) -> RecipeFile fails Mistake {
         if catalog.oxides.has(entry.name) { fail given_twice(entry.line, entry.name) }
         catalog.oxides[entry.name] = read_oxide(entry)
       }
-      ("ingredient", some(rest)) => {
-        name = unicode.trim(rest)
+      "base" => recipe.base.append(read_portions(section.entries))
+      "additions" => recipe.additions.append(read_portions(section.entries))
+      else => {
+        name = ingredient_name(section.title) else fail unknown_title(section.line)
         if catalog.ingredients.has(name) { fail given_twice(section.line, name) }
         if sections.is_comment(name) { fail unusable_name(section.line, name) }
         catalog.ingredients[name] = read_ingredient(name, section)
-      }
-      ("base", none) => recipe.base.append(read_portions(section.entries))
-      ("additions", none) => recipe.additions.append(read_portions(section.entries))
-      else => fail Mistake {
-        line: section.line,
-        reason: "expected [oxides], [ingredient NAME], [base] or [additions]",
       }
     }
   }
@@ -67,7 +63,14 @@ pub fn parse(text: Str) -> RecipeFile fails Mistake {
 }
 
 pub spec fn is_known_title(title: Str) -> Bool {
-  title == "oxides" or title == "base" or title == "additions" or title.starts_with("ingredient ")
+  title == "oxides" or title == "base" or title == "additions" or is_ingredient_title(title)
+}
+
+// The word is followed by a space of any kind.
+pub spec fn is_ingredient_title(title: Str) -> Bool {
+  title.strip_prefix("ingredient") is some(rest)
+    and rest.chars.first() is some(gap)
+    and gap.is_space()
 }
 
 // The entries of all the sections that have this title, in the file's order.
@@ -90,19 +93,19 @@ pub spec fn gives_oxides(entries: [Entry], oxides: Map<Text, Oxide>) -> Bool {
 pub spec fn gives_oxide(value: Str, oxide: Oxide) -> Bool {
   opaque
 
-  words = value.word_list()
+  words = unicode.words(value)
   words.size == 2
     and spells(words[0], oxide.molar_mass)
     and words[1] == if oxide.is_flux { "flux" } else { "non-flux" }
 }
 
 pub spec fn ingredient_sections(found: [Section]) -> [Section] {
-  found.filter(section => section.title.starts_with("ingredient "))
+  found.filter(section => is_ingredient_title(section.title))
 }
 
 pub spec fn gives_ingredients(found: [Section], ingredients: Map<Text, Ingredient>) -> Bool {
   ingredients.size == found.size and every i, ingredient in ingredients.entry_list() {
-    found[i].title.cut(' ').1 is some(name)
+    found[i].title.strip_prefix("ingredient") is some(name)
       and ingredient.key == unicode.trim(name)
       and gives_ingredient(found[i].entries, ingredient.value)
   }
@@ -142,7 +145,7 @@ pub spec fn spells(digits: Str, number: Number) -> Bool { Number.read(digits) ==
 fn read_oxide(entry: Entry) -> Oxide {
   claim if succeeds { gives_oxide(entry.value, result) }
 
-  words = entry.value.words().list()
+  words = unicode.words(entry.value)
   [digits, role] = words else fail expected(entry, oxide_layout)
   is_flux = match role {
     "flux" => true
@@ -156,6 +159,13 @@ fn read_oxide(entry: Entry) -> Oxide {
 }
 
 const oxide_layout = "a molar mass, and then \"flux\" or \"non-flux\""
+
+// Returns the NAME of `[ingredient NAME]`, or none for any other title.
+fn ingredient_name(title: Str) -> Str? {
+  rest = try title.strip_prefix("ingredient")
+  gap = try rest.chars.first()
+  if gap.is_space() { unicode.trim(rest) } else { none }
+}
 
 fn read_ingredient(name: Str, section: Section) -> Ingredient {
   claim if succeeds { gives_ingredient(section.entries, result) }
@@ -225,6 +235,10 @@ fn read_number(entry: Entry, digits: Str) -> Number {
 
 fn expected(entry: Entry, what: Str) -> Mistake {
   Mistake { line: entry.line, reason: "\"{entry.name}\" needs {what}, but has \"{entry.value}\"" }
+}
+
+fn unknown_title(line: Int) -> Mistake {
+  Mistake { line, reason: "expected [oxides], [ingredient NAME], [base] or [additions]" }
 }
 
 // A second definition is refused, since either could be the one that was meant.

@@ -116,7 +116,7 @@ test "nothing may be defined twice" {
 }
 
 test "a section that isn't known is refused, so that its lines can't be lost" {
-  expect mistake_in("[{each("addition", "ingredient", "base coat", "")}]")
+  expect mistake_in("[{each("addition", "ingredient", "ingredients", "base coat", "")}]")
     == "line 1: expected [oxides], [ingredient NAME], [base] or [additions]"
 }
 
