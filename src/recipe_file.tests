@@ -186,3 +186,9 @@ test "inside a name, each kind of space is kept as it was written" {
   expect file.catalog.ingredients.keys() == [name]
   expect file.recipe.base[0].ingredient == name
 }
+
+test "an ingredient is refused at its title if its name has an =" {
+  name = each("a=b", "a = b", "=", "=a", "a=")
+  expect mistake_in("[base]\n[ingredient {name}]\nbasis = raw\nloss = 0")
+    == "line 2: \"{name}\" needs another name, since a name can't contain ="
+}
