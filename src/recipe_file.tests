@@ -192,3 +192,25 @@ test "an ingredient is refused at its title if its name has an =" {
   expect mistake_in("[base]\n[ingredient {name}]\nbasis = raw\nloss = 0")
     == "line 2: \"{name}\" needs another name, since a name can't contain ="
 }
+
+// Mostly the characters that mean something in a file.
+table NamePart   | text: Str {
+  letter         | "a"
+  digit          | "6"
+  space          | " "
+  no_break_space | "\u{a0}"
+  order_mark     | "\u{feff}"
+  hash           | "#"
+  equals         | "="
+  open           | "["
+  close          | "]"
+}
+
+test "a recipe can list any ingredient that's accepted" (parts: List<NamePart>, more_name: Text) {
+  typed = parts.map(part => part.text).join("") + each("", more_name[..])
+  definition = "[ingredient {typed}]\nbasis = raw\nloss = 0\n"
+  name = parse(definition).catalog.ingredients.keys()[0] catch _ { return }
+
+  // The line is indented, since a byte-order mark at its very start would be dropped.
+  expect parse("[base]\n {name} = 1").recipe.base == [Portion { ingredient: name, weight: 1 }]
+}
