@@ -20,10 +20,10 @@
 9. Two files' bases are never blended into one formula.
 
 ## Other rules that a user would notice
-- Names have to match exactly, including their case and the kind of space inside them. They can't
-  contain `=`.
+- Names have to match exactly, including their case and the kind of space inside them.
 - Outside a name, a tab, a no-break space or any other Unicode space does what a plain space does.
-- An ingredient whose name begins with `#` and no digit is refused, since no recipe could list it.
+- An ingredient whose name contains `=`, or begins with `#` and no digit, is refused at its title,
+  since no recipe could list it.
 - An ingredient that's in the base twice counts twice, and one that's added twice is reported twice.
 - A comment needs no space after its `#`, so `#OM4 = 20` is skipped without a word.
 - A second `[base]`, `[additions]` or `[oxides]` section adds to the first. But only one file may have

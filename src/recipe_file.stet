@@ -53,7 +53,7 @@ pub fn parse(text: Str) -> RecipeFile fails Mistake {
       else => {
         name = ingredient_name(section.title) else fail unknown_title(section.line)
         if catalog.ingredients.has(name) { fail given_twice(section.line, name) }
-        if sections.is_comment(name) { fail unusable_name(section.line, name) }
+        check_usable(section.line, name)
         catalog.ingredients[name] = read_ingredient(name, section)
       }
     }
@@ -167,6 +167,15 @@ fn ingredient_name(title: Str) -> Str? {
   if gap.is_space() { unicode.trim(rest) } else { none }
 }
 
+// Refuses a name that no line of a recipe could give.
+fn check_usable(line: Int, name: Str) {
+  if sections.is_comment(name) {
+    fail unusable_name(line, name, "a line that begins so is a comment")
+  }
+
+  if name.has('=') { fail unusable_name(line, name, "a name can't contain =") }
+}
+
 fn read_ingredient(name: Str, section: Section) -> Ingredient {
   claim if succeeds { gives_ingredient(section.entries, result) }
 
@@ -246,9 +255,6 @@ fn given_twice(line: Int, name: Str) -> Mistake {
   Mistake { line, reason: "\"{name}\" is given twice" }
 }
 
-fn unusable_name(line: Int, name: Str) -> Mistake {
-  Mistake {
-    line,
-    reason: "\"{name}\" needs another name, since a line that begins so is a comment",
-  }
+fn unusable_name(line: Int, name: Str, why: Str) -> Mistake {
+  Mistake { line, reason: "\"{name}\" needs another name, since {why}" }
 }
