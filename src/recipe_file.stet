@@ -1,5 +1,4 @@
-// Reads a recipe file, which holds a recipe and the catalog that it needs. README.md has the
-// layout.
+// Reads a recipe and the catalog that it needs, from one file or several. README.md has the layout.
 
 pub module
 
@@ -10,56 +9,101 @@ import ./sections { Entry, Mistake, Section }
 
 pub data RecipeFile { catalog: Catalog, recipe: Recipe }
 
+// What one of several files holds. The name is only for messages.
+pub data NamedText { name: Str, text: Str }
+
+// A mistake, and the name of the file that it's in. Its line counts within that file.
+pub data FileMistake { file: Text, mistake: Mistake }
+
+pub FileMistake is Shown {
+  fn text(self) -> Text { "{@file}: {@mistake}" }
+}
+
 // Fails with the line of a mistake. Names in the recipe aren't looked up until it's converted.
 pub fn parse(text: Str) -> RecipeFile fails Mistake {
   claim never panics
-
-  // No line of the recipe is lost, repeated, or moved between the base and the additions.
   claim if succeeds {
-    sections.split(text) returns found
-      and (every section in found { is_known_title(section.title) })
-      and gives_portions(entries_under("base", found), result.recipe.base)
-      and gives_portions(entries_under("additions", found), result.recipe.additions)
+    sections.split(text) returns found and gives_all(found, result)
   }
 
-  // The catalog has each definition as it was written, and none replaces another.
+  parse_all([NamedText { name: "", text }]) catch e { fail e.mistake }
+}
+
+// Reads each file by itself, and makes one catalog and one recipe of them, in their order. Fails
+// with a mistake in the earliest file that has one.
+pub fn parse_all(files: [NamedText]) -> RecipeFile fails FileMistake {
+  claim never panics
+
+  // Each file is split from its own text alone, so all that `split` claims holds of each.
   claim if succeeds {
-    sections.split(text) returns found
-      and gives_oxides(entries_under("oxides", found), result.catalog.oxides)
-      and gives_ingredients(ingredient_sections(found), result.catalog.ingredients)
+    every file in files { sections.split(file.text) returns _ }
   }
 
-  var catalog = Catalog { oxides: Map(), ingredients: Map() }, recipe = Recipe { base: [] }
-  found = sections.split(text)
-  for at, section in found {
-    invariant every done in found[..at] { is_known_title(done.title) }
-    invariant gives_portions(entries_under("base", found[..at]), recipe.base)
-    invariant gives_portions(entries_under("additions", found[..at]), recipe.additions)
-    invariant gives_oxides(entries_under("oxides", found[..at]), catalog.oxides)
-    invariant gives_ingredients(ingredient_sections(found[..at]), catalog.ingredients)
+  claim if succeeds { gives_all(all_sections(files), result) }
 
-    match section.title {
-      "oxides" => for done, entry in section.entries {
-        invariant gives_oxides(
-          entries_under("oxides", found[..at]) + section.entries[..done],
-          catalog.oxides,
-        )
+  catalog = Catalog { oxides: Map(), ingredients: Map() }
+  var whole = RecipeFile { catalog, recipe: Recipe { base: [] } }
+  for index, file in files {
+    invariant every done in files[..index] { sections.split(done.text) returns _ }
+    invariant gives_all(all_sections(files[..index]), whole)
 
-        if catalog.oxides.has(entry.name) { fail given_twice(entry.line, entry.name) }
-        catalog.oxides[entry.name] = read_oxide(entry)
+    {
+      found = sections.split(file.text)
+      for at, section in found {
+        invariant gives_all(all_sections(files[..index]) + found[..at], whole)
+
+        whole.add(section, proof_only(all_sections(files[..index]) + found[..at]))
       }
-      "base" => recipe.base.append(read_portions(section.entries))
-      "additions" => recipe.additions.append(read_portions(section.entries))
-      else => {
-        name = ingredient_name(section.title) else fail unknown_title(section.line)
-        if catalog.ingredients.has(name) { fail given_twice(section.line, name) }
-        check_usable(section.line, name)
-        catalog.ingredients[name] = read_ingredient(name, section)
-      }
+    } catch mistake {
+      fail FileMistake { file: file.name, mistake }
     }
   }
 
-  RecipeFile { catalog, recipe }
+  whole
+}
+
+// `earlier` is the sections that were added before this one.
+fn RecipeFile.add(edit self, section: Section, earlier: ProofOnly<List<Section>>) {
+  proved require gives_all(earlier, self)
+  claim if succeeds { gives_all(earlier + [section], self) }
+
+  match section.title {
+    "oxides" => for done, entry in section.entries {
+      invariant gives_oxides(
+        entries_under("oxides", earlier) + section.entries[..done],
+        @catalog.oxides,
+      )
+
+      if @catalog.oxides.has(entry.name) { fail given_twice(entry.line, entry.name) }
+      @catalog.oxides[entry.name] = read_oxide(entry)
+    }
+    "base" => @recipe.base.append(read_portions(section.entries))
+    "additions" => @recipe.additions.append(read_portions(section.entries))
+    else => {
+      name = ingredient_name(section.title) else fail unknown_title(section.line)
+      if @catalog.ingredients.has(name) { fail given_twice(section.line, name) }
+      check_usable(section.line, name)
+      @catalog.ingredients[name] = read_ingredient(name, section)
+    }
+  }
+}
+
+pub spec fn sections_of(file: NamedText) -> [Section] {
+  if sections.split(file.text) returns found { found } else { [] }
+}
+
+pub spec fn all_sections(files: [NamedText]) -> [Section] {
+  files.flat_map(file => sections_of(file))
+}
+
+// No line of the recipe is lost, repeated, or moved between the base and the additions. The catalog
+// has each definition as it was written, and none replaces another.
+pub spec fn gives_all(found: [Section], whole: RecipeFile) -> Bool {
+  (every section in found { is_known_title(section.title) })
+    and gives_portions(entries_under("base", found), whole.recipe.base)
+    and gives_portions(entries_under("additions", found), whole.recipe.additions)
+    and gives_oxides(entries_under("oxides", found), whole.catalog.oxides)
+    and gives_ingredients(ingredient_sections(found), whole.catalog.ingredients)
 }
 
 pub spec fn is_known_title(title: Str) -> Bool {

@@ -214,3 +214,58 @@ test "a recipe can list any ingredient that's accepted" (parts: List<NamePart>, 
   // The line is indented, since a byte-order mark at its very start would be dropped.
   expect parse("[base]\n {name} = 1").recipe.base == [Portion { ingredient: name, weight: 1 }]
 }
+
+// Names the texts 1, 2 and so on.
+fn parse_numbered(texts: [Str]) -> RecipeFile {
+  names = List.filled_by(texts.size, i => "{i + 1}")
+  parse_all(List.filled_by(texts.size, i => NamedText { name: names[i], text: texts[i] }))
+}
+
+fn mistake_among(texts: [Str]) -> Text {
+  _ = parse_numbered(texts) catch mistake { return "{mistake}" }
+  "no mistake"
+}
+
+test "several files make one catalog and one recipe, in their order" {
+  whole = parse_numbered([
+    "[additions]\nRutile = 4\n[oxides]\nSiO2 = 60 non-flux",
+    "",
+    "[base]\nSilica = 30\n[oxides]\nCaO = 56 flux",
+    "[additions]\nCobalt = 1",
+  ])
+  expect whole.catalog.oxides.keys() == ["SiO2", "CaO"]
+  expect whole.recipe.base.map(portion => portion.ingredient) == ["Silica"]
+  expect whole.recipe.additions.map(portion => portion.ingredient) == ["Rutile", "Cobalt"]
+  expect parse_numbered([]) == parse("")
+}
+
+test "a file's last section ends with it" {
+  expect mistake_among(["[base]\nSilica = 30\n", "# For a green\nCopper = 4"])
+    == "2: line 2: expected a section, such as [base], before this line"
+  expect mistake_among(["[ingredient A]\nbasis = raw\n", "loss = 0"])
+    == `1: line 1: "A" has to give its ignition loss, even if that's loss = 0`
+}
+
+test "nothing at the end of a file changes how the next is read" (more: Text) {
+  first = "[base]\nA = 1" + each("", "\r", "\n", "\n#", "\n# cone 6") + each("", more[..])
+  alone = parse(first).recipe catch _ { return }
+  expect parse_numbered([first, "[additions]\nCopper = 4"]).recipe == Recipe {
+    base: alone.base,
+    additions: alone.additions + [Portion { ingredient: "Copper", weight: 4 }],
+  }
+
+  expect mistake_among([first, "0 = 4"]).starts_with("2: line 1: expected a section")
+}
+
+test "a definition in two files is refused at the later one" {
+  expect mistake_among(["[oxides]\nA = 1 flux", "", "[oxides]\nB = 1 flux\nA = 1 flux"])
+    == `3: line 3: "A" is given twice`
+  definition = "[ingredient A]\nbasis = raw\nloss = 0"
+  expect mistake_among([definition, "\n{definition}"]) == `2: line 2: "A" is given twice`
+}
+
+test "the earliest file that has a mistake is reported, whatever the kinds of mistake" {
+  faulty: List<Str> = ["\n\n?", "A = 1", "[glaze]", "[additions]\nA = 6O", "[ingredient A]"]
+  first = each(faulty)
+  expect mistake_among(["[base]\nA = 1\n", first, each(faulty)]) == "2: {mistake_in(first)}"
+}
