@@ -41,8 +41,19 @@ pub fn parse_all(files: [NamedText]) -> RecipeFile fails FileMistake {
 
   claim if succeeds { gives_all(all_sections(files), result) }
 
+  // Two bases are never blended: a file that has a [base] title gives the whole base by itself.
+  claim if succeeds { files.count(file => has_base(sections_of(file))) <= 1 }
+  claim if succeeds {
+    every file in files {
+      if has_base(sections_of(file)) {
+        gives_portions(entries_under("base", sections_of(file)), result.recipe.base)
+      }
+    }
+  }
+
   catalog = Catalog { oxides: Map(), ingredients: Map() }
   var whole = RecipeFile { catalog, recipe: Recipe { base: [] } }
+  var file_with_base: Str? = none
   for index, file in files {
     invariant every done in files[..index] { sections.split(done.text) returns _ }
     invariant gives_all(all_sections(files[..index]), whole)
@@ -52,8 +63,14 @@ pub fn parse_all(files: [NamedText]) -> RecipeFile fails FileMistake {
       for at, section in found {
         invariant gives_all(all_sections(files[..index]) + found[..at], whole)
 
+        if section.title == "base" and file_with_base is some(other) {
+          fail second_base(section.line, other)
+        }
+
         whole.add(section, proof_only(all_sections(files[..index]) + found[..at]))
       }
+
+      if found.any(section => section.title == "base") { file_with_base = file.name }
     } catch mistake {
       fail FileMistake { file: file.name, mistake }
     }
@@ -94,6 +111,10 @@ pub spec fn sections_of(file: NamedText) -> [Section] {
 
 pub spec fn all_sections(files: [NamedText]) -> [Section] {
   files.flat_map(file => sections_of(file))
+}
+
+pub spec fn has_base(found: [Section]) -> Bool {
+  any section in found { section.title == "base" }
 }
 
 // No line of the recipe is lost, repeated, or moved between the base and the additions. The catalog
@@ -292,6 +313,10 @@ fn expected(entry: Entry, what: Str) -> Mistake {
 
 fn unknown_title(line: Int) -> Mistake {
   Mistake { line, reason: "expected [oxides], [ingredient NAME], [base] or [additions]" }
+}
+
+fn second_base(line: Int, other_file: Str) -> Mistake {
+  Mistake { line, reason: "only one file may have a [base], and {other_file} already has one" }
 }
 
 // A second definition is refused, since either could be the one that was meant.

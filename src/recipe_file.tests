@@ -269,3 +269,56 @@ test "the earliest file that has a mistake is reported, whatever the kinds of mi
   first = each(faulty)
   expect mistake_among(["[base]\nA = 1\n", first, each(faulty)]) == "2: {mistake_in(first)}"
 }
+
+test "a later file's first [base] is refused, even if either base is empty" {
+  first = each("[base]\nA = 1", "[base]", "[base]\nA = 1\n[additions]")
+  later = "[additions]\n[base]\n" + each("B = 1", "", "B = 6O", "[base]\nB = 1")
+  expect mistake_among(["[oxides]", first, "[additions]", later])
+    == "4: line 2: only one file may have a [base], and 2 already has one"
+}
+
+test "a file that's named twice doesn't double its base" {
+  file = NamedText { name: "clear", text: "[base]\nA = 1" }
+  expect parse_all([file, file]) fails FileMistake {
+    file: "clear",
+    mistake: Mistake { line: 1, .. },
+  }
+}
+
+type SectionKind = oxides | ingredient | base | additions
+data DrawnSection { kind: SectionKind, starts_a_file: Bool }
+
+// Each section defines or lists a name of its own.
+fn section_text(kind: SectionKind, name: Int) -> Text {
+  match kind {
+    :oxides => "[oxides]\n{name} = 1 flux"
+    :ingredient => "[ingredient {name}]\nbasis = raw\nloss = 0"
+    :base | :additions => "[{kind.name}]\n{name} = 1"
+  }
+}
+
+test "a file that's split between sections reads the same, unless its base is split too" (
+  drawn: List<DrawnSection>,
+) {
+  ending = each("", "\n", "\n# The end")
+  var pieces: List<Text> = [""], with_base = Set<Int>()
+  for name, section in drawn {
+    if section.starts_a_file { pieces.push("") }
+    pieces[pieces.size - 1] += "\n{section_text(section.kind, name)}{ending}"
+    if section.kind is :base { with_base.add(pieces.size) }
+  }
+
+  texts = pieces.map(piece => piece[..])
+  if with_base.size > 1 {
+    expect mistake_among(texts).contains("only one file may have a [base]")
+    return
+  }
+
+  apart = parse_numbered(texts)
+  together = parse(pieces.join(""))
+  expect apart == together
+
+  // == ignores a Map's order, which the tables and the warnings follow.
+  expect apart.catalog.oxides.keys() == together.catalog.oxides.keys()
+  expect apart.catalog.ingredients.keys() == together.catalog.ingredients.keys()
+}
