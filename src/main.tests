@@ -147,3 +147,139 @@ test "a reader that goes away ends the tool with 141" with scenarios {
     expect process.wait_for_exit(1m) == 141
   })
 }
+
+const materials = """
+  [oxides]
+  CaO = 56 flux
+  SiO2 = 60 non-flux
+  CuO = 80 flux
+
+  [ingredient Whiting]
+  basis = raw
+  loss = 44
+  CaO = 56
+
+  [ingredient Silica]
+  basis = raw
+  loss = 0
+  SiO2 = 100
+
+  [ingredient Copper oxide]
+  basis = fired
+  loss = 0
+  CuO = 100
+
+  """
+
+const clear = "[base]\nWhiting = 50\nSilica = 60\n"
+
+fn with_studio(scene: fn()) {
+  with_tool(() => {
+    write_file("materials.glaze", materials)
+    write_file("clear.glaze", clear)
+    write_file("green.glaze", "[additions]\nCopper oxide = 4\n")
+    scene()
+  })
+}
+
+test "a comment at the end of a file doesn't hide the next one's title" with scenarios {
+  stdout = """
+    Unity formula, in moles
+      CaO   1.000  flux
+      SiO2  2.000
+
+    Addition: Copper oxide (weight 4), in moles per mole of base flux
+      CuO  0.100  flux
+
+    """
+  with_studio(() => {
+    write_file("clear.glaze", clear + "# fire to cone 6")
+    expect run_command("materials.glaze clear.glaze green.glaze") == CommandResult { stdout }
+  })
+}
+
+test "the files' order sets the oxides' order, and an empty file adds nothing" with scenarios {
+  pasted = """
+    [oxides]
+    MgO = 40\u{a0}flux
+
+    [ingredient\tMagnesia]
+    basis = fired
+    loss = 20
+    MgO = 100
+
+    [ingredient\u{a0}Flint]
+    basis = raw
+    loss = 0
+    SiO2 = 100
+
+    [base]
+    Whiting = 75
+    Magnesia = 12.5
+    Flint = 90
+
+    """
+  stdout = "Unity formula, in moles\n  MgO   0.25  flux\n  CaO   0.75  flux\n  SiO2  1.50\n"
+  with_studio(() => {
+    write_file("pasted.glaze", pasted)
+    write_file("empty.glaze", "")
+    expect run_command("--places 2 pasted.glaze empty.glaze materials.glaze")
+      == CommandResult { stdout }
+  })
+}
+
+test "a mistake is given with its file as it was typed, and its line in that file" with scenarios {
+  with_studio(() => {
+    write_file("green.glaze", "# For a green\nCopper oxide = 4\n")
+    expect run_command("materials.glaze clear.glaze ./green.glaze")
+      == refusal("./green.glaze: line 2: expected a section, such as [base], before this line")
+    write_file("clear.glaze", clear + "\n[ingredient Silica]\nbasis = raw\nloss = 0\nSiO2 = 99\n")
+    expect run_command("materials.glaze clear.glaze")
+      == refusal(`clear.glaze: line 5: "Silica" is given twice`)
+  })
+}
+
+test "the earliest file that has a mistake is reported" with scenarios {
+  with_studio(() => {
+    write_file("clear.glaze", clear.replace("60", "6O"))
+    write_file("green.glaze", "[additions]\nCopper oxide\n")
+    expect run_command("materials.glaze clear.glaze green.glaze") == refusal(
+      `clear.glaze: line 3: "Silica" needs a number such as 12.5, up to 9 billion`
+        + ` and with at most 9 decimals, but has "6O"`
+    )
+  })
+}
+
+test "two recipes are refused, and not blended" with scenarios {
+  with_studio(() => {
+    write_file("matte.glaze", "# A lime matte\n[base]\nWhiting = 50\nSilica = 30\n")
+    expect run_command("materials.glaze clear.glaze matte.glaze") == refusal(
+      "matte.glaze: line 2: only one file may have a [base], and clear.glaze already has one"
+    )
+  })
+}
+
+test "a mistake in a lone file is given without its name" with scenarios {
+  with_tool(() => {
+    write_file(
+      "one.glaze",
+      "[ingredient a=b]\nbasis = raw\nloss = 0\nSiO2 = 100\n\n{materials}\n{clear}",
+    )
+    expect run_command("one.glaze")
+      == refusal(`line 1: "a=b" needs another name, since a name can't contain =`)
+  })
+}
+
+test "a file that can't be read is named, even if an earlier one has a mistake" with scenarios {
+  with_studio(() => {
+    write_file("clear.glaze", "[base]\nWhiting = 5O\n")
+    expect run_command("materials.glaze clear.glaze missing.glaze") == CommandResult {
+      exit_code: 2,
+      stderr: "glaze: \"missing.glaze\": no such file or folder\n",
+    }
+
+    write_file("latin1.glaze", [u8(0xe9)])
+    expect run_command("materials.glaze clear.glaze latin1.glaze")
+      == CommandResult { exit_code: 2, stderr: "glaze: latin1.glaze isn't UTF-8 text\n" }
+  })
+}
