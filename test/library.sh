@@ -16,7 +16,7 @@ cat > src/main.stet <<'END'
 import studio/glaze { Refusal }
 import studio/glaze/doubts { Doubt }
 import studio/glaze/fraction { Fraction }
-import studio/glaze/recipe_file
+import studio/glaze/recipe_file { FileMistake, NamedText }
 import studio/glaze/report
 import studio/glaze/sections { Mistake }
 
@@ -36,6 +36,10 @@ fn main() {
   Console.print(answer("[base]\nA = 1"))
   lime = "[oxides]\nCaO = 56 flux\n[ingredient A]\nbasis = raw\nloss = 0\nCaO = 56"
   Console.print(answer("{lime}\n[base]\nA = 1"))
+  files = [NamedText { name: "lime", text: lime }, NamedText { name: "clear", text: "A = 1" }]
+  _ = recipe_file.parse_all(files) catch FileMistake(e) {
+    Console.print("mistake in {e.file} at {e.mistake.line}")
+  }
 }
 END
 
@@ -46,4 +50,5 @@ unknown ingredient "A"
 Unity formula, in moles
   CaO  1.0  flux
 true A
+mistake in clear at 1
 END

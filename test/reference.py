@@ -3,6 +3,7 @@
 import os
 import random
 import subprocess
+import tempfile
 from collections import Counter, namedtuple
 from decimal import Decimal
 from fractions import Fraction
@@ -59,8 +60,8 @@ def as_saved(lines):
     return rng.choice(["", "\ufeff"]) + "".join(line + ending for line in lines)
 
 
-def recipe_file(glaze):
-    """Returns the glaze as one or more files, joined together.
+def in_files(glaze):
+    """Returns the glaze as one or more files, each a list of lines.
 
     It mixes up the sections, but keeps the order within each kind, since the output follows it.
     """
@@ -84,8 +85,47 @@ def recipe_file(glaze):
             files.append([])
         for line in rng.choice([kind for kind in kinds if kind]).pop(0):
             files[-1] += rng.choice([[line]] * 8 + [["", line], [f"# {line}", line]])
+    return files
+
+
+def run_program(arguments, **options):
+    command = [os.environ["PROGRAM"], *arguments]
+    return subprocess.run(command, capture_output=True, encoding="utf-8", timeout=60, **options)
+
+
+def run_joined(files, places):
     *others, last = [as_saved(lines) for lines in files if lines]
-    return "".join(others) + rng.choice([last, last.rstrip()])
+    text = "".join(others) + rng.choice([last, last.rstrip()])
+    return run_program(["--places", str(places)], input=text)
+
+
+def run_apart(files, places):
+    """Names each file, by its position. It may end in a comment, and with no line break."""
+    names = [f"{position}.glaze" for position in range(len(files))]
+    with tempfile.TemporaryDirectory(dir=".") as folder:
+        for name, lines in zip(names, files):
+            text = as_saved(lines)
+            with open(os.path.join(folder, name), "wb") as file:
+                file.write(rng.choice([text, text.rstrip(), text + "# The end"]).encode())
+        return run_program(["--places", str(places), *names], cwd=folder)
+
+
+def check_apart(files, places, joined):
+    """Two bases are refused. With the base in one file, the files do what they did when joined."""
+    with_base = [position for position, lines in enumerate(files) if "[base]" in lines]
+    if len(with_base) > 1:
+        first, second = with_base[:2]
+        place = f"{second}.glaze: line {files[second].index('[base]') + 1}"
+        reason = f"only one file may have a [base], and {first}.glaze already has one"
+        assert outcome(run_apart(files, places)) == (1, "", f"glaze: {place}: {reason}\n"), files
+
+    start, end = with_base[0], with_base[-1] + 1
+    files = files[:start] + [[line for lines in files[start:end] for line in lines]] + files[end:]
+    assert outcome(run_apart(files, places)) == outcome(joined), str(files)[:2000]
+
+
+def outcome(result):
+    return result.returncode, result.stdout, result.stderr
 
 
 def moles(glaze, portions):
@@ -162,15 +202,15 @@ def expected_warnings(glaze):
 
 def check(glaze, places):
     """Returns "converted", or the kind of refusal."""
-    text = recipe_file(glaze)
-    command = [os.environ["PROGRAM"], "--places", str(places)]
-    run = subprocess.run(command, input=text, capture_output=True, encoding="utf-8", timeout=60)
-    context = f"{text[:2000]}\n{run.stdout[:2000]}\n{run.stderr[:2000]}"
+    files = in_files(glaze)
+    run = run_joined(files, places)
+    check_apart(files, places, run)
+    context = f"{str(files)[:2000]}\n{run.stdout[:2000]}\n{run.stderr[:2000]}"
     try:
         expected = expected_lines(glaze, places)
     except Refusal as refusal:
         kind, message = refusal.args
-        assert (run.returncode, run.stdout, run.stderr) == (1, "", f"glaze: {message}\n"), context
+        assert outcome(run) == (1, "", f"glaze: {message}\n"), context
         return kind
     assert run.returncode == 0, context
     assert [" ".join(line.split()) for line in run.stdout.splitlines()] == expected, context
@@ -186,7 +226,7 @@ converted = sum(check(small_glaze(), rng.randint(0, 18)) == "converted" for _ in
 assert 100 < converted < 280, f"{converted} of 300 converted, so one outcome is hardly tried"
 
 # A short base often leaves an unknown name for the additions alone.
-outcomes = Counter(check(with_unknown_names(make_glaze(4, 5, 2, 3)), 3) for _ in range(300))
+outcomes = Counter(check(with_unknown_names(make_glaze(4, 5, 2, 3)), 3) for _ in range(900))
 assert len(outcomes) == 6 and min(outcomes.values()) >= 5, f"an outcome is hardly tried: {outcomes}"
 
 # Far more than any studio has.
