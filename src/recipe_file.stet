@@ -57,17 +57,23 @@ pub fn parse_all(files: [NamedText]) -> RecipeFile fails FileMistake {
   for index, file in files {
     invariant every done in files[..index] { sections.split(done.text) returns _ }
     invariant gives_all(all_sections(files[..index]), whole)
+    invariant files[..index].count(done => has_base(sections_of(done)))
+      == if file_with_base is none { 0 } else { 1 }
 
     {
       found = sections.split(file.text)
       for at, section in found {
         invariant gives_all(all_sections(files[..index]) + found[..at], whole)
+        invariant file_with_base is none or not has_base(found[..at])
 
         if section.title == "base" and file_with_base is some(other) {
           fail second_base(section.line, other)
         }
 
-        whole.add(section, proof_only(all_sections(files[..index]) + found[..at]))
+        whole.add(section)
+        prove gives_all(all_sections(files[..index]) + found[..at] + [section], whole)
+        prove all_sections(files[..index]) + found[..at] + [section]
+          == all_sections(files[..index]) + found[..at + 1]
       }
 
       if found.any(section => section.title == "base") { file_with_base = file.name }
@@ -76,20 +82,24 @@ pub fn parse_all(files: [NamedText]) -> RecipeFile fails FileMistake {
     }
   }
 
+  proof base_is_one_files(files)
   whole
 }
 
-// `earlier` is the sections that were added before this one.
-fn RecipeFile.add(edit self, section: Section, earlier: ProofOnly<List<Section>>) {
-  proved require gives_all(earlier, self)
-  claim if succeeds { gives_all(earlier + [section], self) }
+fn RecipeFile.add(edit self, section: Section) {
+  claim if succeeds {
+    every earlier: [Section] {
+      if gives_all(earlier, old self) { gives_all(earlier + [section], self) }
+    }
+  }
 
   match section.title {
     "oxides" => for done, entry in section.entries {
-      invariant gives_oxides(
-        entries_under("oxides", earlier) + section.entries[..done],
-        @catalog.oxides,
-      )
+      invariant every earlier: [Entry] {
+        if gives_oxides(earlier, old @catalog.oxides) {
+          gives_oxides(earlier + section.entries[..done], @catalog.oxides)
+        }
+      }
 
       if @catalog.oxides.has(entry.name) { fail given_twice(entry.line, entry.name) }
       @catalog.oxides[entry.name] = read_oxide(entry)
@@ -117,9 +127,26 @@ pub spec fn has_base(found: [Section]) -> Bool {
   any section in found { section.title == "base" }
 }
 
+proof fn base_is_one_files(files: [NamedText]) {
+  require files.count(file => has_base(sections_of(file))) <= 1
+  claim if files.count(file => has_base(sections_of(file))) == 0 {
+    entries_under("base", all_sections(files)) == []
+  }
+
+  claim every file in files {
+    if has_base(sections_of(file)) {
+      entries_under("base", all_sections(files)) == entries_under("base", sections_of(file))
+    }
+  }
+
+  if files.size > 0 { base_is_one_files(files[..files.size - 1]) }
+}
+
 // No line of the recipe is lost, repeated, or moved between the base and the additions. The catalog
 // has each definition as it was written, and none replaces another.
 pub spec fn gives_all(found: [Section], whole: RecipeFile) -> Bool {
+  opaque
+
   (every section in found { is_known_title(section.title) })
     and gives_portions(entries_under("base", found), whole.recipe.base)
     and gives_portions(entries_under("additions", found), whole.recipe.additions)
