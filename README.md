@@ -3,7 +3,7 @@
 A library and a command that convert a pottery glaze recipe into its unity formula: the moles of
 each oxide that firing leaves, scaled so that the fluxes total one.
 
-`stet build` writes the command to tmp/main. It reads the file that you name, or standard input.
+`stet build` writes the command to tmp/main. It reads the files that you name, or standard input.
 
     $ tmp/main examples/celadon.glaze
     Unity formula, in moles
@@ -20,8 +20,8 @@ each oxide that firing leaves, scaled so that the fluxes total one.
 `--places N` shows 0 to 18 digits after the point. The arithmetic is exact, and each number is
 rounded once, with a half going up, so the fluxes as shown may not add up to exactly 1.
 
-It exits with 1 if the recipe is refused, 2 for a wrong option or a file that can't be read, and 3
-if the output was lost. The reason goes to standard error.
+It exits with 1 if the recipe is refused, 2 for a wrong option or a file that can't be read or
+isn't UTF-8, and 3 if the output was lost. The reason goes to standard error.
 
 ## A recipe file
 
@@ -63,9 +63,22 @@ if the output was lost. The reason goes to standard error.
 - A number has at most 9 decimals, and can be up to 9 billion.
 - A comment takes a whole line, and begins with `#`. But `#` and a digit begin a name, as in
   `#6 Tile = 20`, and never a comment. To comment out a line, put `#` and a space before it.
-- Sections may come in any order, so you can keep your oxides and ingredients in a file of their
-  own, and pipe both files in: `awk 1 catalog recipe | tmp/main`. With `cat`, a file that doesn't end
-  in a line break runs into the next, and a comment at its end would hide the next one's first line.
+  A comment needs no space, though, so `#OM4 = 20` is skipped without a warning.
+- Sections may come in any order.
+
+## Several files
+
+Keep your oxides and ingredients in one file, and name it with whichever recipe you want:
+
+    $ tmp/main materials.glaze clear.glaze green.glaze
+
+- The files make one catalog and one recipe. Their order sets the order of oxides and additions.
+- Each is read by itself. Its last line and its last section end with it, so every file needs a title
+  above its first entry.
+- Only one file may have `[base]` sections, and any may have `[additions]`. No oxide or ingredient may
+  be defined in two.
+- A mistake is given with its file, and its line in that file, as in
+  `glaze: clear.glaze: line 5: "Silica" is given twice`.
 
 ## The library
 
@@ -80,7 +93,7 @@ imports to those. None of these modules reads or writes anything itself.
 | glaze.stet | `convert(catalog, recipe)`, which returns the formula and the additions, or fails with a `Refusal`. `unity_formula(catalog, base)` is for a base alone |
 | catalog.stet | `Catalog`, `Oxide` and `Ingredient` |
 | fraction.stet | The exact results, with `to_fixed(places)` and `equals` |
-| recipe_file.stet | `parse(text)`, which returns a catalog and a recipe |
+| recipe_file.stet | `parse(text)`, which returns a catalog and a recipe. `parse_all(files)` does that for a list of `NamedText { name, text }`, or fails with a `FileMistake { file, mistake }` |
 | sections.stet | `Mistake`, the line and the reason that `parse` fails with |
 | doubts.stet | `find(catalog, recipe)`, which returns the warnings |
 | report.stet | `render(conversion, places)`, which returns the tables |
@@ -104,29 +117,36 @@ Proved of the library's exact results, for every catalog and recipe:
 - Each ingredient of the recipe that's more than two points from 100% gets one doubt from `find`,
   with its true total, and no other gets any.
 
-Proved of every file that `parse` accepts:
+Proved of every file that `parse` accepts, and of every list of files that `parse_all` accepts. The
+command reads with the first for one file or standard input, and with the second for more.
 - Only blank lines and comments are skipped, and no odd line break hides a line inside a comment.
   `#OM4 = 20` is a comment, and no line that begins with `#` and a digit is.
 - The base and the additions have just the lines of their sections, in order, with the weights as
   written, however many such sections there are.
 - The catalog has each oxide and ingredient as it was written, and no definition replaces another.
   Each ingredient stated its basis and its loss.
+- Each file's sections come from its own text alone, so nothing at the end of one changes how a line
+  of the next is read. They count in the order of the files.
+- At most one file has a `[base]` title, and that file gives the whole base.
 
-It's also proved that `parse`, `convert`, `unity_formula`, `to_fixed` and `render` never panic,
-short of running out of memory or stack.
+It's also proved that `parse`, `parse_all`, `convert`, `unity_formula`, `to_fixed` and `render` never
+panic, short of running out of memory or stack.
 
 Only tested:
-- That a well-formed file is accepted, and the line and reason given for one that isn't.
+- That well-formed files are accepted, and the file, line and reason given for those that aren't.
+- That splitting an accepted file between its sections, with the base in one piece, changes no table
+  or warning.
+- That a recipe can list any ingredient that's accepted.
 - Which unknown name is given, if the base has several or the additions do.
 - The wording of refusals and warnings, and which numbers go where in the tables.
 - The command itself: that it prints what the library returns, its options and its exit codes.
 - That another project can add the library and call it.
 
 test/reference.py compares the command's tables, warnings and refusals of a recipe with a separate
-calculation, on generated files of up to 20,000 recipe lines.
+calculation, on generated files of up to 20,000 recipe lines, both piped in and named one by one.
 
 Checked at run time: the total for a warning panics if it overflows, which takes an analysis of over
 90 million oxides.
 
 The proofs are about calls that return. They rely on Stet's own libraries for big integers, and for
-reading decimals, splitting lines and trimming spaces.
+reading decimals, splitting lines and words, and trimming spaces.
