@@ -1,9 +1,9 @@
 # Notes
 
 ## Open questions
-- **Should a lone file that isn't UTF-8 be named?** The owner asks that any such file be named, and
-  also that messages stay as they are with one file. Here it's named only if there are two or more,
-  since with one there's no doubt which is meant.
+- **Should a reworked recipe be refused if a name in it has a control character?** The tables replace
+  those, so that a name can't send an escape sequence to the terminal. But a recipe has to read back,
+  and the file has no way to escape one. Here its ingredients' names are printed just as they are.
 
 ## Rules that must always hold
 1. The fluxes in my unity formula total exactly one mole.
@@ -18,6 +18,10 @@
 8. Splitting an accepted file between its sections, with the base kept in one piece and the pieces
    named in order, never changes my tables or warnings.
 9. Two files' bases are never blended into one formula.
+10. A reworked recipe, read back with my materials, gives just the formula shown as new, and my
+    additions as they were.
+11. Before rounding, no mix of the listed ingredients is closer to my old formula.
+12. My additions never change the new base.
 
 ## Other rules that a user would notice
 - Names have to match exactly, including their case and the kind of space inside them.
@@ -35,6 +39,7 @@
   definition, in the same file or another.
 - With several files, the earliest that has a mistake is reported. One that can't be read or isn't
   UTF-8 comes before any mistake. An unknown name or a lack of flux comes after, with no file or line.
+- A file that isn't UTF-8 is named only if there are two or more files.
 - An unknown ingredient is refused even if its weight is 0, or it's an addition. A stain with no
   published analysis can be declared as an ingredient with no oxides.
 - An analysis that doesn't total 100% is used as given, and never rescaled or refused. More than two
@@ -44,3 +49,19 @@
   ingredient may be the flux. Both come before an unknown name in the additions.
 - A table lists the fluxes first, and otherwise keeps the order of `[oxides]`. It leaves out an oxide
   only if there's none at all, so a trace shows as 0.000.
+
+### Reworking a recipe
+- Among equally close mixes, the one with the least weight of the list's last ingredient is taken,
+  then of the one before it, and so on. A repeated name counts once, at its first place.
+- An ingredient of the base is on the list even if its weight is 0.
+- Additions are never rounded, merged or left out, even at a weight of 0.
+- The table has each oxide that's in either formula. A change that shows as zero has a `+`. A warning
+  goes by the exact change, and shows it as the table does.
+- The warnings about analyses come first, in the catalog's order, once for each ingredient that's in
+  the old recipe or on the list. A refusal comes with no warnings.
+- Only one reason is given, the first of these: whatever is refused without the options; the first
+  `--without` name that isn't in the base or is also a `--with` name; an unknown ingredient or oxide
+  on the list, even if it wouldn't be chosen; more than 16 ingredients on the list; no flux on the
+  list; no flux in the rounded base; a weight that's too large.
+- A weight is too large just when a recipe file couldn't give it: above 9223372036.854775807.
+- A name that begins with a byte-order mark is printed after a space, so that it reads back whole.
