@@ -35,7 +35,7 @@ pub fn Fraction.equals(self, other: Fraction) -> Bool {
 }
 
 // Returns the nearest whole number of `1 / steps`. A half is rounded up.
-fn Fraction.nearest(self, steps: Int) -> Integer {
+internal fn Fraction.nearest(self, steps: Int) -> Integer {
   require steps > 0
   spec error = result.value() * @denominator.value() - @numerator.value() * steps
   claim -@denominator.value() < 2 * error <= @denominator.value()

@@ -177,7 +177,7 @@ fn amounts_added(catalog: Catalog, addition: Portion, flux: Integer) -> List<Amo
   per_mole_of_flux(oxides, moles_in(catalog, [addition], oxides, moles_per_weight(oxides)), flux)
 }
 
-fn check_known(catalog: Catalog, portions: [Portion]) {
+internal fn check_known(catalog: Catalog, portions: [Portion]) {
   claim succeeds == is_known(catalog, portions)
   claim if fails refusal { names_an_unknown(refusal, catalog, portions) }
 
@@ -204,7 +204,7 @@ fn oxide_weight(catalog: Catalog, portions: [Portion], oxide: Str) -> Integer {
 }
 
 // Returns the moles of each oxide, in the unit that `factors` give.
-fn moles_in(
+internal fn moles_in(
   catalog: Catalog,
   portions: [Portion],
   oxides: OxideList,
@@ -221,13 +221,13 @@ fn moles_in(
   List.filled_by(oxides.size, i => oxide_weight(catalog, portions, oxides[i].key).mul(factors[i]))
 }
 
-spec fn flux_moles(oxides: OxideList, moles: [Integer], count: Int) -> Int {
+internal spec fn flux_moles(oxides: OxideList, moles: [Integer], count: Int) -> Int {
   require count <= oxides.size == moles.size
 
   range_list(0, count).sum(i => if oxides[i].value.is_flux { moles[i].value() } else { 0 })
 }
 
-fn total_flux(oxides: OxideList, moles: [Integer]) -> Integer {
+internal fn total_flux(oxides: OxideList, moles: [Integer]) -> Integer {
   require moles.size == oxides.size
   proved require every count in moles { count.value() >= 0 }
   claim result.value() == flux_moles(oxides, moles, oxides.size) and result.value() >= 0

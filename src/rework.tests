@@ -1,0 +1,117 @@
+import ./recipe_file { RecipeFile }
+
+const materials: Str = embed "../examples/materials.glaze"
+
+const oddities = """
+  [ingredient Gum]
+  basis = fired
+  loss = 100
+  CaO = 100
+  [ingredient Slurry]
+  basis = fired
+  loss = 50
+  SiO2 = 100
+  [ingredient Spodumene]
+  basis = raw
+  loss = 0
+  Li2O = 8
+  """
+
+fn studio(base: Str) -> RecipeFile { recipe_file.parse("{materials}\n{oddities}\n[base]\n{base}") }
+
+fn swapping(leave_out: List<Text>, bring_in: List<Text>) -> Swap { Swap { leave_out, bring_in } }
+
+fn base_after(base: Str, swap: Swap, places: Places = 3) -> Text {
+  file = studio(base)
+  portions = new_base(file.catalog, file.recipe.base, choices(file.recipe.base, swap), places)
+  portions
+    .map(portion => "{portion.ingredient} {portion.weight.text().without_trailing_zeros()}")
+    .join(", ")
+}
+
+const clear = "Whiting = 50\nSilica = 60"
+
+test "the list is the base less what's left out, then what's brought in, with each name once" {
+  base = studio("Silica = 1\nWhiting = 1\nTalc = 0\nSilica = 1\nWhiting = 1").recipe.base
+  expect choices(base, swapping(["Whiting", "Whiting"], ["Gum", "Silica", "Dolomite", "Gum"]))
+    == ["Silica", "Talc", "Gum", "Dolomite"]
+}
+
+test "each weight is rounded once, to 9 places at most" {
+  swap = swapping(["Whiting"], ["Wollastonite"])
+  expect base_after(clear, swap, 0) == "Silica 30, Wollastonite 59"
+  expect base_after(clear, swap, 3) == "Silica 30.029, Wollastonite 59.154"
+  expect base_after(clear, swap, each(9, 10, 18))
+    == "Silica 30.028985507, Wollastonite 59.154096421"
+}
+
+test "a half goes up, and a weight that's then 0 is left out" {
+  expect base_after("Whiting = 2.5\nSilica = 0.5", Swap {}, 0) == "Whiting 3, Silica 1"
+  expect base_after("Whiting = 2.499999999\nSilica = 0.499999999", Swap {}, 0) == "Whiting 2"
+}
+
+test "a tie goes to the least of the last ingredient, even if that changes a base that could stay" {
+  expect base_after(clear, swapping([], ["Wollastonite", "Slurry"])) == "Whiting 50, Silica 60"
+  expect base_after("Slurry = 10\nWhiting = 50\nSilica = 60", Swap {}) == "Slurry 130, Whiting 50"
+}
+
+test "an ingredient that leaves nothing is never chosen" {
+  expect base_after("Gum = 5\n{clear}", Swap {}) == "Whiting 50, Silica 60"
+}
+
+test "a name that's left out has to be in the base, and not be brought in" {
+  expect base_after(clear, swapping(["Silica", "Talc"], ["Flint"])) fails SwapRefusal.not_in_base(
+    "Talc"
+  )
+  expect base_after(
+    clear,
+    swapping(["Silica", "Talc"], ["Flint", "Silica"]),
+  ) fails SwapRefusal.out_and_in("Silica")
+}
+
+test "an unknown name on the list is refused, though it wouldn't be chosen" {
+  expect base_after(clear, swapping([], ["Flint"])) fails Refusal.unknown_ingredient("Flint")
+  expect base_after(clear, swapping(["Whiting"], ["Spodumene"])) fails Refusal.unknown_oxide(
+    "Spodumene",
+    "Li2O",
+  )
+}
+
+test "the list may have 16 ingredients, but no more" {
+  names = List.filled_by(15, i => "Sand {i}")
+  sands = names.map(name => "[ingredient {name}]\nbasis = raw\nloss = 0\nSiO2 = 100").join("\n")
+  base = "{clear}\n{sands}"
+  expect base_after(base, swapping(["Silica"], names + names)) == "Whiting 50, Sand 0 60"
+  expect base_after(base, swapping([], names)) fails SwapRefusal.too_many(17)
+  expect base_after(base, swapping(["Whiting"], names + ["Gum"])) fails SwapRefusal.too_many(17)
+  expect base_after(base, swapping([], names + ["Flint"])) fails Refusal.unknown_ingredient("Flint")
+}
+
+test "a list or a rounded base with no flux is refused" {
+  expect base_after(clear, swapping(["Whiting"], ["Gum"])) fails SwapRefusal.no_flux_listed
+  expect base_after(clear, swapping(["Whiting", "Silica"], [])) fails SwapRefusal.no_flux_listed
+  expect base_after(
+    "Whiting = 0.0004\nSilica = {each(0, 60)}",
+    Swap {},
+  ) fails SwapRefusal.no_flux_once_rounded
+}
+
+test "a weight is refused just when a recipe file couldn't give it" {
+  most = "9223372036.854775807"
+  expect base_after("Whiting = {most}", Swap {}, 9) == "Whiting {most}"
+  expect base_after("Whiting = {most}", Swap {}, 8) fails SwapRefusal.too_heavy("Whiting")
+  expect base_after(
+    "Whiting = {most}\nWhiting = 0.000000001",
+    Swap {},
+    9,
+  ) fails SwapRefusal.too_heavy("Whiting")
+}
+
+test "a lack of flux is the reason given, if a weight is too large as well" {
+  swap = swapping(["Silica"], ["Slurry"])
+  expect base_after("Whiting = 1\nSilica = 5000000000", swap) fails SwapRefusal.too_heavy("Slurry")
+  expect base_after(
+    "Whiting = 0.0001\nSilica = 5000000000",
+    swap,
+  ) fails SwapRefusal.no_flux_once_rounded
+}
