@@ -4,15 +4,23 @@ pub module
 
 import big { Integer }
 import ./catalog { Catalog, Number, Weight }
+import ./changes { Change }
 import ./closest { Yield }
+import ./doubts { Doubt }
 import ./fraction { Fraction, Places }
-import ./glaze { Portion, Refusal }
+import ./glaze { Portion, Recipe, Refusal }
 import ./moles { moles_per_weight }
 
 const max_listed = 16
 
 // The ingredients to take out of the base, and the others that may be used.
 pub data Swap { leave_out: List<Text> = [], bring_in: List<Text> = [] }
+
+pub data Reworked {
+  recipe: Recipe,
+  changes: List<Change>,  // From the old formula to that of the weights in `recipe`.
+  doubts: List<Doubt>,    // About the ingredients of the old recipe, and all that could be chosen.
+}
 
 // Why a swap is refused, though the recipe is sound and every name is known.
 pub type SwapRefusal =
@@ -34,6 +42,19 @@ pub SwapRefusal is Shown {
       :no_flux_once_rounded => "the new base has no flux once its weights are rounded"
       :too_heavy(ingredient) => "the new weight of \"{ingredient}\" is too large for a recipe file"
     }
+  }
+}
+
+// Returns the recipe with a new base, whose weights have `places` digits, but 9 at most.
+pub fn apply(catalog: Catalog, recipe: Recipe, swap: Swap, places: Places) -> Reworked
+    fails Refusal | SwapRefusal {
+  before = glaze.convert(catalog, recipe).formula
+  names = choices(recipe.base, swap)
+  base = new_base(catalog, recipe.base, names, places)
+  Reworked {
+    recipe: Recipe { base, additions: recipe.additions },
+    changes: changes.between(before, glaze.unity_formula(catalog, base)),
+    doubts: doubts.find(catalog, Recipe { ..recipe, base: recipe.base + one_of_each(names) }),
   }
 }
 

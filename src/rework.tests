@@ -23,8 +23,7 @@ fn swapping(leave_out: List<Text>, bring_in: List<Text>) -> Swap { Swap { leave_
 
 fn base_after(base: Str, swap: Swap, places: Places = 3) -> Text {
   file = studio(base)
-  portions = new_base(file.catalog, file.recipe.base, choices(file.recipe.base, swap), places)
-  portions
+  apply(file.catalog, file.recipe, swap, places).recipe.base
     .map(portion => "{portion.ingredient} {portion.weight.text().without_trailing_zeros()}")
     .join(", ")
 }
@@ -114,4 +113,42 @@ test "a lack of flux is the reason given, if a weight is too large as well" {
     "Whiting = 0.0001\nSilica = 5000000000",
     swap,
   ) fails SwapRefusal.no_flux_once_rounded
+}
+
+fn reworked(recipe: Str, swap: Swap, places: Places = 3) -> Reworked {
+  file = studio(recipe)
+  apply(file.catalog, file.recipe, swap, places)
+}
+
+test "the new formula is that of the rounded weights" {
+  listed = reworked("Whiting = 0.05\nSilica = 0.06", swapping(["Whiting"], ["Wollastonite"]), 2)
+  expect listed.changes.map(change => "{change.oxide} {change.after.to_fixed(2)}")
+    == ["CaO 1.00", "SiO2 1.98"]
+}
+
+test "additions take no part in the match, and stay just as they were" {
+  recipe = "{clear}\n[additions]\nWhiting = 7.123456789\nTalc = 0\nWhiting = 1"
+  swap = swapping(["Whiting"], ["Wollastonite", "Talc"])
+  result = reworked(recipe, swap, 0).recipe
+  expect result.base == reworked(clear, swap, 0).recipe.base
+  expect result.additions == studio(recipe).recipe.additions
+}
+
+test "what's wrong with the recipe is refused before what's wrong with the swap" {
+  swap = swapping(["Talc"], ["Flint"])
+  expect reworked("{clear}\n[additions]\nRutile = 1", swap) fails Refusal.unknown_ingredient(
+    "Rutile"
+  )
+  expect reworked("Silica = 1", swapping([], ["Whiting"])) fails Refusal.no_flux
+  expect reworked("Chalk = 1", swapping(["Chalk"], ["Whiting"])) fails Refusal.unknown_ingredient(
+    "Chalk"
+  )
+}
+
+test "each doubtful analysis in the old recipe or on the list is pointed out once" {
+  names = ["Unused", "Added", "Unchosen", "Gone", "Kept"]
+  doubtful = names.map(name => "[ingredient {name}]\nbasis = raw\nloss = 0\nSiO2 = 50").join("\n")
+  recipe = "{clear}\nKept = 1\nGone = 1\n[additions]\nAdded = 1\nKept = 1\n{doubtful}"
+  found = reworked(recipe, swapping(["Gone"], ["Unchosen", "Kept"])).doubts
+  expect found.map(doubt => doubt.ingredient) == ["Added", "Unchosen", "Gone", "Kept"]
 }
