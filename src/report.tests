@@ -1,5 +1,6 @@
 import ./glaze
-import ./recipe_file
+import ./recipe_file { NamedText }
+import ./rework { Swap }
 
 const catalog = """
   [oxides]
@@ -59,4 +60,67 @@ test "a name can't send an escape sequence to the terminal" {
       + "[base]\n{name} = 1\n[additions]\n{name} = 1"
   )
   expect text.count("red") == 3 and not text.contains("\u{1b}")
+}
+
+fn rewritten(recipe: Str, swap: Swap, places: Places = 3) -> Text {
+  file = recipe_file.parse("{catalog}\n{recipe}")
+  render_reworked(rework.apply(file.catalog, file.recipe, swap, places), places)
+}
+
+test "a reworked recipe has its additions, and its table's numbers are aligned right" {
+  recipe = "[base]\nSilica = 640\nWhiting = 100.0\n[additions]\nCobalt = 2.50\nCobalt = 0"
+  expect rewritten(recipe, Swap { leave_out: ["Silica"] }) == """
+    [base]
+    Whiting = 100
+
+    [additions]
+    Cobalt = 2.5
+    Cobalt = 0
+
+    # Unity formula, in moles: old, new, change
+    #   CaO    1.000  1.000   +0.000  flux
+    #   SiO2  10.667  0.000  -10.667
+
+    """
+}
+
+test "the table may have more places than the weights" {
+  expect rewritten("[base]\nWhiting = 100\nSilica = 0.000000001", Swap {}, 12) == """
+    [base]
+    Whiting = 100
+    Silica = 0.000000001
+
+    # Unity formula, in moles: old, new, change
+    #   CaO   1.000000000000  1.000000000000  +0.000000000000  flux
+    #   SiO2  0.000000000017  0.000000000017  +0.000000000000
+
+    """
+}
+
+fn materials_with(name: Str) -> Text {
+  "{catalog}\n[ingredient {name}]\nbasis = raw\nloss = 0\nCaO = 28\nSiO2 = 72"
+}
+
+// Uses the name for an ingredient of the base and for an addition.
+fn reads_back(name: Str) -> Bool {
+  materials = materials_with(name)
+  file = recipe_file.parse("{materials}\n[base]\n {name} = 9.5\n[additions]\n {name} = 0.25")
+  text = render_reworked(rework.apply(file.catalog, file.recipe, Swap {}, 3), 3)
+  saved = [NamedText { name: "materials", text: materials }, NamedText { name: "new", text }]
+  recipe_file.parse_all(saved) == file
+}
+
+test "a name that's awkward to write still reads back" {
+  expect reads_back(each("a\tb", "\u{feff}a", "\u{feff}#a", "[a]", "#6 Tile", "a\u{1b}\u{200e}b"))
+}
+
+test "any name that a file can give reads back" (typed: Text) {
+  names = recipe_file.parse(materials_with(typed)).catalog.ingredients.keys() catch _ { return }
+  expect reads_back(names[3])
+}
+
+test "a name that no file could give is refused, and not written to be misread" {
+  ingredient: Text = each("#OM4", "a=b", " a", "", "a = 1\nb")
+  recipe = Recipe { base: [Portion { ingredient, weight: 1 }] }
+  expect render_reworked(Reworked { recipe, changes: [], doubts: [] }, 3) fails Unwritable {}
 }
