@@ -283,3 +283,130 @@ test "a file that can't be read is named, even if an earlier one has a mistake" 
       == CommandResult { exit_code: 2, stderr: "glaze: latin1.glaze isn't UTF-8 text\n" }
   })
 }
+
+const shelf: Str = embed "../examples/materials.glaze"
+const green = "[base]\nWhiting = 50\nSilica = 60\n\n[additions]\nCopper oxide = 4.00\n"
+const to_wollastonite = "--without Whiting --with Wollastonite"
+
+fn expect_rework(options: Str, recipe: Str, expected: CommandResult) {
+  with_tool(() => {
+    write_file("materials.glaze", shelf)
+    write_file("recipe.glaze", recipe)
+    expect run_command("{options} materials.glaze recipe.glaze") == expected
+  })
+}
+
+test "a swap keeps the formula, and the additions" with scenarios {
+  stdout = """
+    [base]
+    Silica = 30.029
+    Wollastonite = 59.154
+
+    [additions]
+    Copper oxide = 4
+
+    # Unity formula, in moles: old, new, change
+    #   CaO   1.000  1.000  +0.000  flux
+    #   SiO2  2.000  2.000  +0.000
+
+    """
+  expect_rework(to_wollastonite, green, CommandResult { stdout })
+}
+
+test "--places rounds the weights, and the new formula is of those" with scenarios {
+  stdout = """
+    [base]
+    Silica = 0.03
+    Wollastonite = 0.06
+
+    # Unity formula, in moles: old, new, change
+    #   CaO   1.00  1.00  +0.00  flux
+    #   SiO2  2.00  1.98  -0.02
+
+    """
+  recipe = "[base]\nWhiting = 0.05\nSilica = 0.06\n"
+  expect_rework("--places 2 {to_wollastonite}", recipe, CommandResult { stdout })
+}
+
+test "a formula that can't be kept gets the closest mix, and a warning" with scenarios {
+  stdout = """
+    [base]
+    Wollastonite = 59.154
+
+    # Unity formula, in moles: old, new, change
+    #   CaO   1.000  1.000  +0.000  flux
+    #   SiO2  0.500  0.999  +0.499
+
+    """
+  stderr = "glaze: warning: SiO2 changes by +0.499\n"
+  recipe = "[base]\nWhiting = 50\nSilica = 15\n"
+  expect_rework(to_wollastonite, recipe, CommandResult { stdout, stderr })
+}
+
+test "of several exact mixes, the one that needs least of the last names is taken" with scenarios {
+  stdout = """
+    [base]
+    Silica = 40
+    Whiting = 25
+    Talc = 31.25
+
+    # Unity formula, in moles: old, new, change
+    #   MgO   0.500  0.500  +0.000  flux
+    #   CaO   0.500  0.500  +0.000  flux
+    #   SiO2  2.000  2.000  +0.000
+
+    """
+  options = "--without Dolomite --with Whiting --with Talc --with Silica --with Wollastonite"
+    + " --with Magnesite"
+  recipe = "[base]\nSilica = 40\nDolomite = 50\nSilica = 20\n"
+  expect_rework(options, recipe, CommandResult { stdout })
+}
+
+test "a flux that's lost is shared among the others, and each gets a warning" with scenarios {
+  stdout = """
+    [base]
+    Whiting = 40
+    Silica = 600
+    Copper oxide = 8
+
+    [additions]
+    Magnesite = 8
+
+    # Unity formula, in moles: old, new, change
+    #   MgO    0.400   0.000  -0.400  flux
+    #   CaO    0.600   0.800  +0.200  flux
+    #   CuO    0.000   0.200  +0.200  flux
+    #   SiO2  20.000  20.000  +0.000
+
+    """
+  stderr = """
+    glaze: warning: MgO changes by -0.400
+    glaze: warning: CaO changes by +0.200
+    glaze: warning: CuO changes by +0.200
+
+    """
+  recipe = "[base]\nWhiting = 30\nMagnesite = 16\nSilica = 600\n\n[additions]\nMagnesite = 8\n"
+  expect_rework("--without Magnesite --with 'Copper oxide'", recipe, CommandResult {
+    stdout,
+    stderr,
+  })
+}
+
+test "a refused swap prints its reason, and no recipe" with scenarios {
+  (options, reason) = each(
+    ("--without 'Copper oxide'", `"Copper oxide" can't be left out, since it isn't in the base`),
+    ("--with Silica --without Silica", `"Silica" can't be both left out and brought in`),
+    ("--with Wollastonite --with 'Frit 3134'", `unknown ingredient "Frit 3134"`),
+    ("--without Whiting", "the ingredients to choose from have no flux"),
+  )
+  expect_rework(options, green, refusal(reason))
+}
+
+test "warnings about analyses come before those about changes" with scenarios {
+  recipe = "[base]\nWhiting = 50\nSilica = 60\n[ingredient Sand]\nbasis = raw\nloss = 0\nSiO2 = 0"
+  with_tool(() => {
+    expect run_command("--without Silica --with Sand", input: shelf + recipe).stderr
+      == `glaze: warning: the raw percentages and loss of "Sand" total 0%,`
+        + " so check them and its basis\nglaze: warning: SiO2 changes by -2.000\n"
+  })
+}
