@@ -14,10 +14,12 @@ echo 'CaO 1.00, SiO2 2.50' | diff - out
 # Each module in README.md's table can be used, and its failures can be caught.
 cat > src/main.stet <<'END'
 import studio/glaze { Refusal }
+import studio/glaze/changes { Change }
 import studio/glaze/doubts { Doubt }
 import studio/glaze/fraction { Fraction }
 import studio/glaze/recipe_file { FileMistake, NamedText }
 import studio/glaze/report
+import studio/glaze/rework { Swap, SwapRefusal }
 import studio/glaze/sections { Mistake }
 
 fn answer(text: Str) -> Text {
@@ -31,6 +33,16 @@ fn answer(text: Str) -> Text {
   "{report.render(conversion, 1)}{moles.equals(moles)} {warnings[0].ingredient}"
 }
 
+fn swapped(text: Str, swap: Swap) -> Text {
+  file = recipe_file.parse(text)
+  reworked = rework.apply(file.catalog, file.recipe, swap, 1) catch SwapRefusal(refusal) {
+    return "{refusal}"
+  }
+
+  change: Change = reworked.changes[0]
+  "{report.render_reworked(reworked, 1)}{change.to_fixed(2)} {change.is_large()}"
+}
+
 fn main() {
   Console.print(answer("?"))
   Console.print(answer("[base]\nA = 1"))
@@ -40,6 +52,10 @@ fn main() {
   _ = recipe_file.parse_all(files) catch FileMistake(e) {
     Console.print("mistake in {e.file} at {e.mistake.line}")
   }
+
+  two_limes = "{lime}\n[ingredient B]\nbasis = raw\nloss = 72\nCaO = 28\n[base]\nA = 1"
+  Console.print(swapped(two_limes, Swap { leave_out: ["A"] }))
+  Console.print(swapped(two_limes, Swap { leave_out: ["A"], bring_in: ["B"] }))
 }
 END
 
@@ -51,4 +67,11 @@ Unity formula, in moles
   CaO  1.0  flux
 true A
 mistake in clear at 1
+the ingredients to choose from have no flux
+[base]
+B = 2
+
+# Unity formula, in moles: old, new, change
+#   CaO  1.0  1.0  +0.0  flux
++0.00 false
 END
