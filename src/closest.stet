@@ -1,6 +1,6 @@
 // Finds the mix of some ingredients whose unity formula is closest to a target.
 import big { Integer }
-import ./least_squares
+import ./least_squares { in_lowest_terms }
 
 // The moles of each oxide in some material, and the total of those that are fluxes.
 internal data Yield { moles: List<Integer>, flux: Integer }
@@ -8,8 +8,9 @@ internal data Yield { moles: List<Integer>, flux: Integer }
 // Returns a weight for each source, on no particular scale. A source is what one unit of weight
 // yields. Among equally close mixes, it's the one with the least of the last source, and so on.
 internal fn mix(sources: [Yield], target: Yield) -> List<Integer> {
-  gaps = sources.map(source => gaps_from(target, source))
-  fluxes = sources.map(source => source.flux)
+  // Every oxide in the catalog, used or not, adds a common factor that would slow the solver down.
+  gaps = in_lowest_terms(sources.map(source => gaps_from(target, source)))
+  fluxes = in_lowest_terms([sources.map(source => source.flux)])[0]
 
   // A mix's distance is the sum of its squared gaps over its squared flux, so its scale is free.
   // Asking for a flux near 1 as well makes this a matter of least squares, and only sets the scale.

@@ -89,22 +89,21 @@ fn Tableau.exchange(edit self, row: Int, column: Int) {
   }
 
   @basic[row] = column
-  @cancel_common_factor()
+  @rows = in_lowest_terms(@rows)  // Or the numbers would double in length at each exchange.
 }
 
-// Without this, the numbers would double in length at each exchange.
-fn Tableau.cancel_common_factor(edit self) {
+// Divides all the entries by their greatest common factor.
+internal fn in_lowest_terms(rows: [List<Integer>]) -> List<List<Integer>> {
   var common = Nat.zero()
-  for row in @rows {
+  for row in rows {
     for entry in row { common = entry.magnitude.gcd(common) }
   }
 
+  if common.is_zero() { return copy rows }
   factor = common.to_integer()
-  for edit row in @rows {
-    for edit entry in row {
-      entry = entry.div_rem_floor(factor)?.quotient else panic("a basic coefficient is never zero")
-    }
-  }
+  rows.map(
+    row => row.map(entry => entry.div_rem_floor(factor)?.quotient else panic("it isn't zero"))
+  )
 }
 
 fn Tableau.value_of(self, column: Int) -> Integer {

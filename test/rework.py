@@ -200,13 +200,14 @@ def long_number(most):
     return f"{rng.randrange(most)}.{rng.randrange(1, 10**9):09}"
 
 
-def check_largest(heaviest_oxide, base_count):
+def check_largest(heaviest_oxide, base_count, unused_oxides=0):
     """Chooses among 16 ingredients that each have all 20 oxides, with every digit in use."""
     oxides = {f"O{i}": Oxide(long_number(heaviest_oxide), i % 2 == 0) for i in range(20)}
     ingredients = {
         f"Frit {i}": Ingredient("fired", long_number(20), {o: long_number(10) for o in oxides})
         for i in range(17)
     }
+    oxides |= {f"U{i}": Oxide(long_number(300), i % 2 == 0) for i in range(unused_oxides)}
     names = list(ingredients)
     base = [(names[i % 17], long_number(100)) for i in range(base_count)]
     glaze = Glaze(oxides, ingredients, base, [])
@@ -224,3 +225,4 @@ def check_largest(heaviest_oxide, base_count):
 check_largest(300, 1)
 check_largest(300, 2000)
 check_largest(9 * 10**9, 17)
+check_largest(300, 17, unused_oxides=300)
