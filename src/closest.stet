@@ -2,12 +2,16 @@
 import big { Integer }
 import ./least_squares { in_lowest_terms }
 
+part proofs/closest
+
 // The moles of each oxide in some material, and the total of those that are fluxes.
 internal data Yield { moles: List<Integer>, flux: Integer }
 
 // Returns a weight for each source, on no particular scale. A source is what one unit of weight
 // yields. Among equally close mixes, it's the one with the least of the last source, and so on.
 internal fn mix(sources: [Yield], target: Yield) -> List<Integer> {
+  claim is_closest(contents(sources), target.content(), values(result))
+
   // Every oxide in the catalog, used or not, adds a common factor that would slow the solver down.
   gaps = in_lowest_terms(sources.map(source => gaps_from(target, source)))
   fluxes = in_lowest_terms([sources.map(source => source.flux)])[0]
@@ -20,18 +24,82 @@ internal fn mix(sources: [Yield], target: Yield) -> List<Integer> {
 
   weights = least_squares.solve(products, fluxes)
   if not is_best(sources, target, weights) { panic("the solver missed the closest mix") }
+  proof no_mix_is_closer(contents(sources), target.content(), values(weights))
   weights
 }
 
+// A Yield in plain numbers, for claims.
+pub spec data Content { moles: [Int], flux: Int }
+
+internal spec fn Yield.content(self) -> Content {
+  Content { moles: values(@moles), flux: @flux.value() }
+}
+
+internal spec fn contents(sources: [Yield]) -> [Content] { sources.map(source => source.content()) }
+internal spec fn values(numbers: [Integer]) -> [Int] { numbers.map(number => number.value()) }
+
+// No mix is closer. Whole weights cover every ratio, and a formula doesn't depend on their scale.
+// A mix's distance is `squared_gaps` over the squares of its flux and the target's.
+pub spec fn is_closest(sources: [Content], target: Content, weights: [Int]) -> Bool {
+  flux = mixed_flux(sources, weights)
+  is_mix(sources, weights) and every other: [Int] {
+    if is_mix(sources, other) {
+      squared_gaps(sources, target, weights) * square(mixed_flux(sources, other))
+        <= squared_gaps(sources, target, other) * square(flux)
+    }
+  }
+}
+
+pub spec fn is_mix(sources: [Content], weights: [Int]) -> Bool {
+  weights.size == sources.size
+    and (every weight in weights { weight >= 0 })
+    and mixed_flux(sources, weights) > 0
+}
+
+pub spec fn squared_gaps(sources: [Content], target: Content, weights: [Int]) -> Int {
+  range_list(0, target.moles.size).sum(at => square(mixed_gap(sources, target, weights, at)))
+}
+
+// The difference in one oxide between the two unity formulas, times both fluxes.
+pub spec fn mixed_gap(sources: [Content], target: Content, weights: [Int], at: Int) -> Int {
+  mixed_moles(sources, weights, at) * target.flux
+    - item(target.moles, at) * mixed_flux(sources, weights)
+}
+
+pub spec fn mixed_moles(sources: [Content], weights: [Int], at: Int) -> Int {
+  range_list(0, sources.size).sum(i => item(weights, i) * item(sources[i].moles, at))
+}
+
+pub spec fn mixed_flux(sources: [Content], weights: [Int]) -> Int {
+  range_list(0, sources.size).sum(i => item(weights, i) * sources[i].flux)
+}
+
+pub spec fn item(numbers: [Int], at: Int) -> Int { numbers.get(at) else 0 }
+pub spec fn square(n: Int) -> Int { n * n }
+
 // Returns true if the weights are a mix, and a little more of any one source brings it no closer.
 fn is_best(sources: [Yield], target: Yield, weights: [Integer]) -> Bool {
+  spec all = contents(sources)
+  claim if result { is_mix(all, values(weights)) }
+  claim if result {
+    every source in all { is_no_help(all, target.content(), values(weights), source) }
+  }
+
   if weights.size != sources.size or weights.any(weight => weight.negative) { return false }
   blended = blend(sources, weights, target.moles.size)
   if blended.flux.compare(Integer.from_int(0)) <= 0 { return false }
   gaps = gaps_from(target, blended)
   squares = dot(gaps, gaps)
-  for source in sources {
+  prove every at in 0..gaps.size {
+    gaps[at].value() == mixed_gap(all, target.content(), values(weights), at)
+  }
+
+  prove squares.value() == squared_gaps(all, target.content(), values(weights))
+  for i, source in sources {
+    invariant every done in all[..i] { is_no_help(all, target.content(), values(weights), done) }
+
     pull = dot(gaps, gaps_from(target, source))
+    prove pull.value() == pull_of(all, target.content(), values(weights), all[i])
     if pull.mul(blended.flux).compare(squares.mul(source.flux)) < 0 { return false }
   }
 
@@ -39,6 +107,14 @@ fn is_best(sources: [Yield], target: Yield, weights: [Integer]) -> Bool {
 }
 
 fn blend(sources: [Yield], weights: [Integer], oxide_count: Size) -> Yield {
+  require weights.size == sources.size
+  claim result.moles.size == oxide_count
+  claim every at, moles in result.moles {
+    moles.value() == mixed_moles(contents(sources), values(weights), at)
+  }
+
+  claim result.flux.value() == mixed_flux(contents(sources), values(weights))
+
   Yield {
     moles: List.filled_by(oxide_count, at => dot(weights, sources.map(source => source.moles[at]))),
     flux: total_flux(sources, weights),
@@ -46,11 +122,19 @@ fn blend(sources: [Yield], weights: [Integer], oxide_count: Size) -> Yield {
 }
 
 internal fn total_flux(sources: [Yield], weights: [Integer]) -> Integer {
+  require weights.size == sources.size
+  claim result.value() == mixed_flux(contents(sources), values(weights))
+
   dot(weights, sources.map(source => source.flux))
 }
 
 // Returns how far each oxide of the material's formula is above the target's, times both fluxes.
 fn gaps_from(target: Yield, material: Yield) -> List<Integer> {
+  claim result.size == target.moles.size
+  claim every at, gap in result {
+    gap.value() == gap_of(target.content(), material.content(), at)
+  }
+
   List.filled_by(target.moles.size, at => {
     material.moles[at].mul(target.flux).sub(target.moles[at].mul(material.flux))
   })
@@ -58,8 +142,14 @@ fn gaps_from(target: Yield, material: Yield) -> List<Integer> {
 
 fn dot(one: [Integer], other: [Integer]) -> Integer {
   require one.size == other.size
+  claim result.value() == range_list(0, one.size).sum(i => one[i].value() * other[i].value())
 
   var total = Integer.from_int(0)
-  for at in 0..one.size { total = total.add(one[at].mul(other[at])) }
+  for at in 0..one.size {
+    invariant total.value() == range_list(0, at).sum(i => one[i].value() * other[i].value())
+
+    total = total.add(one[at].mul(other[at]))
+  }
+
   total
 }

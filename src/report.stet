@@ -54,6 +54,14 @@ pub Unwritable is Shown {
 
 // Writes a recipe file, which ends with the old and new formulas in a comment.
 pub fn render_reworked(reworked: Reworked, places: Places) -> Text fails Unwritable {
+  // It gives that recipe, and defines nothing that could clash with the materials.
+  claim if succeeds {
+    recipe_file.parse(result) returns file
+      and file.recipe == reworked.recipe
+      and file.catalog.oxides.is_empty()
+      and file.catalog.ingredients.is_empty()
+  }
+
   recipe = reworked.recipe
   var text = section("base", recipe.base)
   if not recipe.additions.is_empty() { text += section("additions", recipe.additions) }

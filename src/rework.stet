@@ -3,13 +3,13 @@
 pub module
 
 import big { Integer }
-import ./catalog { Catalog, Number, Weight }
+import ./catalog { Catalog, Number }
 import ./changes { Change }
-import ./closest { Yield }
+import ./closest { Yield, is_closest, mixed_flux }
 import ./doubts { Doubt }
 import ./fraction { Fraction, Places }
-import ./glaze { Portion, Recipe, Refusal }
-import ./moles { moles_per_weight }
+import ./glaze { Portion, Recipe, Refusal, is_known, is_used, weight_left }
+import ./moles { mole_scale, moles_per_weight }
 
 const max_listed = 16
 
@@ -48,9 +48,23 @@ pub SwapRefusal is Shown {
 // Returns the recipe with a new base, whose weights have `places` digits, but 9 at most.
 pub fn apply(catalog: Catalog, recipe: Recipe, swap: Swap, places: Places) -> Reworked
     fails Refusal | SwapRefusal {
+  claim if succeeds { result.recipe.additions == recipe.additions }
+  claim if succeeds {
+    choices(recipe.base, swap) returns listed
+      and exact_weights(catalog, recipe.base, listed) returns exact
+      and is_rounded_from(result.recipe.base, listed, exact, min(places, 9))
+  }
+
+  // "New" is the formula of the rounded weights, and not of the exact ones.
+  claim if succeeds {
+    glaze.unity_formula(catalog, recipe.base) returns old_formula
+      and glaze.unity_formula(catalog, result.recipe.base) returns new_formula
+      and changes.lists_all(result.changes, old_formula, new_formula)
+  }
+
   before = glaze.convert(catalog, recipe).formula
   names = choices(recipe.base, swap)
-  base = new_base(catalog, recipe.base, names, places)
+  base = rounded_base(catalog, names, exact_weights(catalog, recipe.base, names), places)
   Reworked {
     recipe: Recipe { base, additions: recipe.additions },
     changes: changes.between(before, glaze.unity_formula(catalog, base)),
@@ -58,8 +72,33 @@ pub fn apply(catalog: Catalog, recipe: Recipe, swap: Swap, places: Places) -> Re
   }
 }
 
+// Whatever is added, and however much of it, the new base is the same.
+pub proof fn additions_never_change_the_new_base(
+  catalog: Catalog,
+  one: Recipe,
+  other: Recipe,
+  swap: Swap,
+  places: Places,
+) {
+  require one.base == other.base
+
+  claim if apply(catalog, one, swap, places) returns first
+      and apply(catalog, other, swap, places) returns second {
+    first.recipe.base == second.recipe.base
+  }
+}
+
 // Returns the ingredients to choose from: the base's that stay, and then those that are brought in.
 pub fn choices(base: [Portion], swap: Swap) -> List<Text> fails SwapRefusal {
+  claim succeeds
+    == every name in swap.leave_out { is_used(name, base) and not swap.bring_in.has(name) }
+  claim if succeeds {
+    every name: Text {
+      result.has(name)
+        == (swap.bring_in.has(name) or (is_used(name, base) and not swap.leave_out.has(name)))
+    }
+  }
+
   in_base = Set.of(base.map(portion => portion.ingredient))
   brought_in = Set.of(swap.bring_in)
   for name in swap.leave_out {
@@ -75,6 +114,22 @@ pub fn choices(base: [Portion], swap: Swap) -> List<Text> fails SwapRefusal {
 // flux.
 pub fn exact_weights(catalog: Catalog, base: [Portion], names: [Text]) -> List<Fraction>
     fails Refusal | SwapRefusal {
+  spec supplies = names.map(name => content_of(catalog, [Portion { ingredient: name, weight: 1 }]))
+  spec goal = content_of(catalog, base)
+  spec numerators = result.map(weight => weight.numerator.value())
+  claim succeeds
+    == (is_known(catalog, base)
+      and goal.flux > 0
+      and (every name in names { is_known(catalog, [Portion { ingredient: name, weight: 1 }]) })
+      and names.size <= 16
+      and any supply in supplies { supply.flux > 0 })
+  claim if succeeds { is_closest(supplies, goal, numerators) }
+  claim if succeeds {
+    every weight in result {
+      weight.denominator.value() * goal.flux == mixed_flux(supplies, numerators)
+    }
+  }
+
   glaze.check_known(catalog, base)
   target = yield_of(catalog, base)
   if target.flux.is_zero() { fail Refusal.no_flux }
@@ -86,14 +141,68 @@ pub fn exact_weights(catalog: Catalog, base: [Portion], names: [Text]) -> List<F
 
   weights = closest.mix(sources, target)
   flux = closest.total_flux(sources, weights)
-  weights.map(weight => Fraction(weight.mul(target.flux), flux))
+  scaled = weights.map(weight => Fraction(weight.mul(target.flux), flux))
+  prove closest.contents(sources) == supplies
+  proof closest.scale_is_free(
+    supplies,
+    goal,
+    closest.values(weights),
+    scaled.map(weight => weight.numerator.value()),
+    goal.flux,
+  )
+  scaled
 }
 
-// Returns the closest mix of the names, with each weight rounded, and without those that are
-// then 0.
-fn new_base(catalog: Catalog, base: [Portion], names: [Text], places: Places) -> List<Portion> {
-  units = exact_weights(catalog, base, names).map(weight => rounded_units(weight, places))
-  kept = List.filled_by(names.size, i => i).filter(i => not units[i].is_zero())
+pub type Content = closest.Content
+
+// The moles of each oxide that the portions leave, and their flux, in a unit that the catalog sets.
+pub spec fn content_of(catalog: Catalog, portions: [Portion]) -> Content {
+  oxides = catalog.oxides.entry_list()
+  moles = oxides.map(
+    oxide => weight_left(catalog, portions, oxide.key) * mole_scale(oxides)
+      / oxide.value.molar_mass.units
+  )
+  flux = range_list(0, oxides.size).sum(i => if oxides[i].value.is_flux { moles[i] } else { 0 })
+  Content { moles, flux }
+}
+
+// The base has each name whose weight doesn't round to 0, in order, with that weight rounded once.
+pub spec fn is_rounded_from(
+  base: [Portion],
+  names: [Text],
+  exact: [Fraction],
+  digits: Int,
+) -> Bool {
+  if exact.size != names.size or not 0 <= digits <= 9 { return false }
+  kept = range_list(0, names.size).filter(i => exact[i].rounded(digits) != 0)
+  base.size == kept.size and every at, portion in base {
+    portion.ingredient == names[kept[at]]
+      and portion.weight.units == exact[kept[at]].rounded(digits) * pow10(9 - digits)
+  }
+}
+
+// Returns each name with its weight rounded, and leaves out those that are then 0.
+fn rounded_base(
+  catalog: Catalog,
+  names: [Text],
+  exact: [Fraction],
+  places: Places,
+) -> List<Portion> {
+  require exact.size == names.size
+  proved require every name in names {
+    is_known(catalog, [Portion { ingredient: name, weight: 1 }])
+  }
+
+  spec digits = min(places, 9)
+  claim if succeeds { is_rounded_from(result, names, exact, digits) }
+
+  units = exact.map(weight => rounded_units(weight, places))
+  positions = List.filled_by(names.size, i => i)
+  kept = positions.filter(i => not units[i].is_zero())
+  prove positions == range_list(0, names.size)
+  prove every i in positions { units[i].is_zero() == (exact[i].rounded(digits) == 0) }
+  proof filter_same(positions, i => not units[i].is_zero(), i => exact[i].rounded(digits) != 0)
+  prove kept == range_list(0, names.size).filter(i => exact[i].rounded(digits) != 0)
   if yield_of(catalog, one_of_each(kept.map(i => names[i]))).flux.is_zero() {
     fail SwapRefusal.no_flux_once_rounded
   }
@@ -107,6 +216,8 @@ fn new_base(catalog: Catalog, base: [Portion], names: [Text], places: Places) ->
 // Rounds a weight to `places` digits, or to all that a recipe file allows. Returns it in
 // billionths.
 fn rounded_units(weight: Fraction, places: Places) -> Integer {
+  claim result.value() == weight.rounded(min(places, 9)) * pow10(9 - min(places, 9))
+
   digits = min(places, Number.places)
   weight.nearest(10.pow(digits)).mul_int(10.pow(Number.places - digits))
 }
@@ -116,7 +227,18 @@ fn one_of_each(names: [Text]) -> List<Portion> {
 }
 
 fn yield_of(catalog: Catalog, portions: [Portion]) -> Yield {
+  proved require is_known(catalog, portions)
+  claim result.content() == content_of(catalog, portions) and result.flux.value() >= 0
+
   oxides = catalog.oxides.entry_list()
   moles = glaze.moles_in(catalog, portions, oxides, moles_per_weight(oxides))
+  prove every i, count in moles {
+    count.value() * oxides[i].value.molar_mass.units
+      == weight_left(catalog, portions, oxides[i].key) * mole_scale(oxides)
+  }
+
+  prove every i, count in moles { count.value() == content_of(catalog, portions).moles[i] }
+  prove closest.values(moles) == content_of(catalog, portions).moles
+  prove glaze.flux_moles(oxides, moles, oxides.size) == content_of(catalog, portions).flux
   Yield { moles, flux: glaze.total_flux(oxides, moles) }
 }
