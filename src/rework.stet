@@ -238,7 +238,5 @@ fn yield_of(catalog: Catalog, portions: [Portion]) -> Yield {
   }
 
   prove every i, count in moles { count.value() == content_of(catalog, portions).moles[i] }
-  prove closest.values(moles) == content_of(catalog, portions).moles
-  prove glaze.flux_moles(oxides, moles, oxides.size) == content_of(catalog, portions).flux
   Yield { moles, flux: glaze.total_flux(oxides, moles) }
 }

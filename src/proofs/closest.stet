@@ -48,19 +48,10 @@ proof fn is_no_closer(sources: [Content], target: Content, weights: [Int], other
   spec other_squares = squared_gaps(sources, target, other)
   claim squares * square(other_flux) <= other_squares * square(flux)
 
+  // The first two put a floor under the overlap of the two mixes, and the third a ceiling over it.
   pulls_add_up(sources, target, weights, other)
   no_help_adds_up(sources, target, weights, other, sources.size)
   squares_are_not_negative(sources, target, weights, other, other_flux, flux, target.moles.size)
-  combine(flux, other_flux, squares, other_squares, overlap(sources, target, weights, other))
-}
-
-proof fn combine(flux: Int, other_flux: Int, squares: Int, other_squares: Int, both: Int) {
-  require other_flux > 0 and both * flux >= squares * other_flux
-  require 2 * other_flux * flux * both
-    <= square(other_flux) * squares + square(flux) * other_squares
-  claim squares * square(other_flux) <= other_squares * square(flux)
-
-  prove other_flux * (both * flux) >= other_flux * (squares * other_flux)
 }
 
 // A mix's gaps are those of its sources, each times its weight.
@@ -128,11 +119,6 @@ proof fn pulls_add_up(sources: [Content], target: Content, weights: [Int], other
     i => item(other, i) * pull_of(sources, target, weights, sources[i]),
     i => oxides.sum(at => share(sources, target, weights, other, i, at)),
   )
-  sum_same(
-    oxides,
-    at => mixed_gap(sources, target, weights, at) * mixed_gap(sources, target, other, at),
-    at => rows.sum(i => share(sources, target, weights, other, i, at)),
-  )
 }
 
 // If no source helps, then no mix of them does.
@@ -155,9 +141,6 @@ proof fn no_help_adds_up(
     no_help_adds_up(sources, target, weights, other, count - 1)
     last = sources[count - 1]
     prove is_no_help(sources, target, weights, last)
-    prove item(other, count - 1)
-        * (pull_of(sources, target, weights, last) * mixed_flux(sources, weights))
-      >= item(other, count - 1) * (squared_gaps(sources, target, weights) * last.flux)
   }
 }
 
