@@ -1,7 +1,8 @@
 # glaze
 
 A library and a command that convert a pottery glaze recipe into its unity formula: the moles of
-each oxide that firing leaves, scaled so that the fluxes total one.
+each oxide that firing leaves, scaled so that the fluxes total one. They can also rework a recipe with
+other ingredients, keeping its formula.
 
 `stet build` writes the command to tmp/main. It reads the files that you name, or standard input.
 
@@ -80,6 +81,44 @@ Keep your oxides and ingredients in one file, and name it with whichever recipe 
 - A mistake is given with its file, and its line in that file, as in
   `glaze: clear.glaze: line 5: "Silica" is given twice`.
 
+## Swapping an ingredient
+
+`--without NAME` takes an ingredient out of the base, and `--with NAME` offers another. Repeat them as
+you like. Either one makes the command print a reworked recipe in place of its tables.
+[examples/copper.glaze](examples/copper.glaze) has 50 of whiting and 60 of silica:
+
+    $ tmp/main --without Whiting --with Wollastonite examples/materials.glaze examples/copper.glaze
+    [base]
+    Silica = 30.029
+    Wollastonite = 59.154
+
+    [additions]
+    Copper oxide = 4
+
+    # Unity formula, in moles: old, new, change
+    #   CaO   1.000  1.000  +0.000  flux
+    #   SiO2  2.000  2.000  +0.000
+
+**This matches chemistry alone, so the glaze still needs a test firing.** Other ingredients can melt,
+settle or give off gas differently, even when the formula is the same.
+
+- The output is a recipe file. Save it, and name it with your materials file. It has all of your
+  additions, so leave out any file that gave those.
+- The list to choose from is the base's ingredients, less the `--without` ones, and then the `--with`
+  ones. It may have up to 16. Any weight may change, and a `--with` ingredient may go unused.
+- The mix is the one with the least sum of squared differences from the old formula, in moles. Among
+  equally close ones, it has the least of the list's last ingredient, then of the one before it, and
+  so on. So name first the ones that you'd rather use.
+- Before rounding, it brings as much flux as the old base, so your additions keep their weights and
+  their strength.
+- Each weight is rounded once, to `--places` digits but 9 at most, and left out if it's then 0. "New"
+  is the formula of the weights as printed.
+- An oxide that changes by more than 0.05 gets a warning, such as
+  `glaze: warning: SiO2 changes by +0.499`, and the exit code is still 0.
+- It's refused if a `--without` name isn't in the base or is also a `--with` name, if the list has an
+  unknown name or is too long, if the list or the rounded base has no flux, or if a weight is too
+  large for a recipe file.
+
 ## The library
 
 In your own project, run `stet add PATH/src studio/glaze`, where PATH is this folder and `studio` is
@@ -96,7 +135,9 @@ imports to those. None of these modules reads or writes anything itself.
 | recipe_file.stet | `parse(text)`, which returns a catalog and a recipe. `parse_all(files)` does that for a list of `NamedText { name, text }`, or fails with a `FileMistake { file, mistake }` |
 | sections.stet | `Mistake`, the line and the reason that `parse` fails with |
 | doubts.stet | `find(catalog, recipe)`, which returns the warnings |
-| report.stet | `render(conversion, places)`, which returns the tables |
+| rework.stet | `apply(catalog, recipe, Swap { leave_out, bring_in }, places)`, which returns the new recipe, the changes and the doubts, or fails with a `Refusal` or a `SwapRefusal`. `choices(base, swap)` returns the list, and `exact_weights(catalog, base, names)` its weights before rounding |
+| changes.stet | `Change`, an oxide's moles `before` and `after`, with `size()`, `is_large()` and `to_fixed(places)` |
+| report.stet | `render(conversion, places)`, which returns the tables. `render_reworked(reworked, places)` returns a recipe file, or fails with `Unwritable` if a catalog that you built by hand has a name that no file could give |
 
 ## What's proved, and what's tested
 
@@ -129,6 +170,21 @@ command reads with the first for one file or standard input, and with the second
   of the next is read. They count in the order of the files.
 - At most one file has a `[base]` title, and that file gives the whole base.
 
+Proved of every recipe that's reworked:
+- The list has just the base's ingredients that aren't left out, and those that are brought in.
+- The exact weights bring the same moles of flux as the old base. The new base has each of them
+  rounded once, half up, in the list's order, and leaves out just those that are then 0.
+- The additions stay as they were, and never change the new base.
+- The changes give each oxide that's in either formula, with its true amounts in the old base and in
+  the rounded one. `is_large` is true just when those are more than 0.05 apart.
+
+Checked on every call, with a proof that the check is enough:
+- Before rounding, no weight is below zero, and no mix of the listed ingredients is closer to the old
+  formula. The search would panic rather than return another mix. That it always finds this one is
+  only tested.
+- The printed recipe, read by itself, gives just the new base and the additions, and defines no oxide
+  or ingredient.
+
 It's also proved that `parse`, `parse_all`, `convert`, `unity_formula`, `to_fixed` and `render` never
 panic, short of running out of memory or stack.
 
@@ -138,12 +194,17 @@ Only tested:
   or warning.
 - That a recipe can list any ingredient that's accepted.
 - Which unknown name is given, if the base has several or the additions do.
+- In reworking: the list's order, which of several equally close mixes is taken, which swaps are
+  refused and why, the size and sign that are shown for a change, which analyses get a warning, and
+  that the printed recipe gives the new formula when it's named with a materials file.
 - The wording of refusals and warnings, and which numbers go where in the tables.
 - The command itself: that it prints what the library returns, its options and its exit codes.
 - That another project can add the library and call it.
 
 test/reference.py compares the command's tables, warnings and refusals of a recipe with a separate
 calculation, on generated files of up to 20,000 recipe lines, both piped in and named one by one.
+test/rework.py compares reworked recipes with a search of every subset of the list, reads each one
+back, and times 16 ingredients over 20 oxides.
 
 Checked at run time: the total for a warning panics if it overflows, which takes an analysis of over
 90 million oxides.

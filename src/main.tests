@@ -285,7 +285,7 @@ test "a file that can't be read is named, even if an earlier one has a mistake" 
 }
 
 const shelf: Str = embed "../examples/materials.glaze"
-const green = "[base]\nWhiting = 50\nSilica = 60\n\n[additions]\nCopper oxide = 4.00\n"
+const copper: Str = embed "../examples/copper.glaze"
 const to_wollastonite = "--without Whiting --with Wollastonite"
 
 fn expect_rework(options: Str, recipe: Str, expected: CommandResult) {
@@ -310,7 +310,7 @@ test "a swap keeps the formula, and the additions" with scenarios {
     #   SiO2  2.000  2.000  +0.000
 
     """
-  expect_rework(to_wollastonite, green, CommandResult { stdout })
+  expect_rework(to_wollastonite, copper, CommandResult { stdout })
 }
 
 test "--places rounds the weights, and the new formula is of those" with scenarios {
@@ -399,7 +399,7 @@ test "a refused swap prints its reason, and no recipe" with scenarios {
     ("--with Wollastonite --with 'Frit 3134'", `unknown ingredient "Frit 3134"`),
     ("--without Whiting", "the ingredients to choose from have no flux"),
   )
-  expect_rework(options, green, refusal(reason))
+  expect_rework(options, copper, refusal(reason))
 }
 
 test "warnings about analyses come before those about changes" with scenarios {

@@ -1,0 +1,6 @@
+[base]
+Whiting = 50
+Silica = 60
+
+[additions]
+Copper oxide = 4.00
