@@ -1,9 +1,11 @@
 # Notes
 
 ## Open questions
-- **Should a reworked recipe be refused if a name in it has a control character?** The tables replace
-  those, so that a name can't send an escape sequence to the terminal. But a recipe has to read back,
-  and the file has no way to escape one. Here its ingredients' names are printed just as they are.
+- **Should a reworked recipe keep a percentage's weight, or its number?** It can't keep both, since
+  the base's total changes. Swapping whiting for wollastonite takes 110 to 89.183, so `4%` would go
+  from 4.4 to 3.567, and be a fifth weaker. Here it keeps its weight, by rule 10, and is written `4.4`.
+- **May that weight be rounded, if a recipe file can't give it exactly?** Here rule 10 outranks "with
+  any option", so that swap is refused. It takes a weight with over 9 decimals, or over 9 billion.
 
 ## Rules that must always hold
 1. The fluxes in my unity formula total exactly one mole.
@@ -22,6 +24,8 @@
     additions as they were.
 11. Before rounding, no mix of the listed ingredients is closer to my old formula.
 12. My additions never change the new base.
+13. A percentage gives just the same moles as the exact weight that it stands for.
+14. Multiplying every base weight by the same number never changes the moles in a percentage's table.
 
 ## Other rules that a user would notice
 - Names have to match exactly, including their case and the kind of space inside them.
@@ -49,12 +53,19 @@
   ingredient may be the flux. Both come before an unknown name in the additions.
 - A table lists the fluxes first, and otherwise keeps the order of `[oxides]`. It leaves out an oxide
   only if there's none at all, so a trace shows as 0.000.
+- A percentage's weight has no limit in the tables, and nor has the base's total. One that's below
+  0.0000000005 shows as `weight 0`, and still has its moles.
+- A control character in a name is replaced in the tables. In a reworked recipe, an ingredient's name
+  is printed just as it is, so that it reads back.
 
 ### Reworking a recipe
 - Among equally close mixes, the one with the least weight of the list's last ingredient is taken,
   then of the one before it, and so on. A repeated name counts once, at its first place.
 - An ingredient of the base is on the list even if its weight is 0.
 - Additions are never rounded, merged or left out, even at a weight of 0.
+- A percentage is written as the exact weight that it stood for in the old base. If a recipe file
+  can't give that number, it's written as the percentage of the new base that weighs just the same.
+  If a file can't give that either, the swap is refused.
 - The table has each oxide that's in either formula. A change that shows as zero has a `+`. A warning
   goes by the exact change, and shows it as the table does.
 - The warnings about analyses come first, in the catalog's order, once for each ingredient that's in
@@ -62,6 +73,7 @@
 - Only one reason is given, the first of these: whatever is refused without the options; the first
   `--without` name that isn't in the base or is also a `--with` name; an unknown ingredient or oxide
   on the list, even if it wouldn't be chosen; more than 16 ingredients on the list; no flux on the
-  list; no flux in the rounded base; a weight that's too large.
+  list; no flux in the rounded base; a base weight that's too large; the first percentage whose weight
+  can't be kept.
 - A weight is too large just when a recipe file couldn't give it: above 9223372036.854775807.
 - A name that begins with a byte-order mark is printed after a space, so that it reads back whole.
