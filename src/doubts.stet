@@ -6,6 +6,7 @@
 pub module
 
 import ./catalog { Basis, Catalog, Ingredient, Number }
+import ./doses { samples }
 import ./glaze { Recipe, is_used }
 
 // Published analyses often miss 100% by a point or so.
@@ -38,7 +39,8 @@ pub fn find(catalog: Catalog, recipe: Recipe) -> List<Doubt> {
       and doubt.total.units == accounted_for(ingredient)
   }
 
-  used = Set.of((recipe.base + recipe.additions).map(portion => portion.ingredient))
+  added = recipe.additions.map(dose => dose.sample())
+  used = Set.of((recipe.base + added).map(portion => portion.ingredient))
   var doubts = List<Doubt>()
   for name, ingredient in catalog.ingredients {
     total = analysis_total(ingredient)
@@ -51,7 +53,7 @@ pub fn find(catalog: Catalog, recipe: Recipe) -> List<Doubt> {
 }
 
 pub spec fn deserves_a_doubt(recipe: Recipe, name: Str, ingredient: Ingredient) -> Bool {
-  (is_used(name, recipe.base) or is_used(name, recipe.additions))
+  (is_used(name, recipe.base) or is_used(name, samples(recipe.additions)))
     and not 98_000_000_000 <= accounted_for(ingredient) <= 102_000_000_000
 }
 

@@ -1,4 +1,5 @@
 import ./catalog { Percent }
+import ./doses { Dose }
 import ./glaze { Portion }
 
 const whiting = Portion { ingredient: "Whiting", weight: 1 }
@@ -28,7 +29,8 @@ test "the wrong basis is pointed out, either way round" {
 
 test "an ingredient is doubted once, and only if the recipe uses it" {
   expect doubts_about(:fired, 56, Recipe { base: [] }).is_empty()
-  expect doubts_about(:fired, 56, Recipe { base: [], additions: [whiting, whiting] }).size == 1
+  added = Dose { ingredient: "Whiting", quantity: each(:weight(1), :percent_of_base(1)) }
+  expect doubts_about(:fired, 56, Recipe { base: [], additions: [added, added] }).size == 1
 }
 
 test "every doubtful ingredient is pointed out, in the catalog's order" {
@@ -47,7 +49,7 @@ test "every doubtful ingredient is pointed out, in the catalog's order" {
       whiting,
       Portion { ingredient: "Marble", weight: 1 },
     ],
-    additions: [Portion { ingredient: "Chalk", weight: 1 }],
+    additions: [Dose { ingredient: "Chalk", quantity: :weight(1) }],
   }
 
   expect find(Catalog { oxides: Map(), ingredients }, recipe).map(doubt => doubt.ingredient)

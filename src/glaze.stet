@@ -5,20 +5,22 @@ pub module
 
 import big { Integer }
 import ./catalog { Catalog, Weight, oxide_left }
+import ./doses { Dose, exact_weight, samples }
 import ./fraction { Fraction }
 import ./moles { OxideList, mole_scale, moles_per_weight }
 
-// A line of a recipe. The weight is of the raw ingredient.
+// A line of a recipe's base. The weight is of the raw ingredient.
 pub data Portion { ingredient: Text, weight: Weight }
 
 // Additions, such as colorants, are kept apart from the base.
-pub data Recipe { base: List<Portion>, additions: List<Portion> = [] }
+pub data Recipe { base: List<Portion>, additions: List<Dose> = [] }
 
 // How many moles of an oxide there are for each mole of flux in the base.
 pub data Amount { oxide: Text, is_flux: Bool, moles: Fraction }
 
-// What one addition brings to the glaze, on the same scale as the base's formula.
-pub data Addition { portion: Portion, amounts: List<Amount> }
+// What one addition weighs, and what it brings to the glaze, on the same scale as the base's
+// formula.
+pub data Addition { dose: Dose, weight: Fraction, amounts: List<Amount> }
 
 pub data Conversion { formula: List<Amount>, additions: List<Addition> }
 
@@ -44,7 +46,7 @@ pub fn convert(catalog: Catalog, recipe: Recipe) -> Conversion fails Refusal {
   claim succeeds
     == (is_known(catalog, recipe.base)
       and has_flux(catalog, recipe.base)
-      and is_known(catalog, recipe.additions))
+      and is_known(catalog, samples(recipe.additions)))
 
   // The reason is a true one, and an addition is blamed only if nothing is wrong with the base.
   claim if fails refusal {
@@ -53,7 +55,7 @@ pub fn convert(catalog: Catalog, recipe: Recipe) -> Conversion fails Refusal {
     } else if not has_flux(catalog, recipe.base) {
       refusal is :no_flux
     } else {
-      names_an_unknown(refusal, catalog, recipe.additions)
+      names_an_unknown(refusal, catalog, samples(recipe.additions))
     }
   }
 
@@ -61,17 +63,19 @@ pub fn convert(catalog: Catalog, recipe: Recipe) -> Conversion fails Refusal {
   claim if succeeds { result.additions.size == recipe.additions.size }
   claim if succeeds {
     every i, addition in result.additions {
-      addition.portion == recipe.additions[i]
-        and is_in_proportion(catalog, [addition.portion], addition.amounts)
-        and is_over(addition.amounts, result.formula[0].moles.denominator)
+      addition.dose == recipe.additions[i]
+        and addition.weight.numerator.value() == exact_weight(addition.dose.quantity, recipe.base)
+        and addition.weight.denominator.value() == pow10(20)
+        and is_on_scale(catalog, addition, result.formula[0].moles.denominator)
     }
   }
 
   formula = unity_formula(catalog, recipe.base)
-  check_known(catalog, recipe.additions)
+  check_known(catalog, recipe.additions.map(dose => dose.sample()))
   flux = formula[0].moles.denominator  // Every amount is a fraction of the base's flux.
-  additions = recipe.additions.map(portion => {
-    Addition { portion, amounts: amounts_added(catalog, portion, flux) }
+  base_total = doses.weigh(recipe.base)
+  additions = recipe.additions.map(dose => {
+    addition_of(catalog, dose, dose.quantity.weight_in(base_total), flux)
   })
 
   Conversion { formula, additions }
@@ -165,16 +169,28 @@ pub spec fn is_in_proportion(catalog: Catalog, portions: [Portion], amounts: [Am
   }
 }
 
-pub spec fn is_over(amounts: [Amount], denominator: Integer) -> Bool {
-  every amount in amounts { amount.moles.denominator == denominator }
+// There's an amount for each oxide: the moles that a weight of 1 leaves, counted as the base's are,
+// times the addition's weight, and divided by the base's flux.
+pub spec fn is_on_scale(catalog: Catalog, addition: Addition, flux: Integer) -> Bool {
+  oxides = catalog.oxides.entry_list()
+  addition.amounts.size == oxides.size and every i, amount in addition.amounts {
+    amount.oxide == oxides[i].key
+      and amount.is_flux == oxides[i].value.is_flux
+      and amount.moles.numerator.value() * oxides[i].value.molar_mass.units
+        == weight_left(catalog, [addition.dose.sample()], oxides[i].key) * mole_scale(oxides)
+          * addition.weight.numerator.value()
+      and amount.moles.denominator.value() == flux.value() * addition.weight.denominator.value()
+  }
 }
 
-fn amounts_added(catalog: Catalog, addition: Portion, flux: Integer) -> List<Amount> {
-  proved require flux.value() > 0 and is_known(catalog, [addition])
-  claim is_in_proportion(catalog, [addition], result) and is_over(result, flux)
+fn addition_of(catalog: Catalog, dose: Dose, weight: Fraction, flux: Integer) -> Addition {
+  proved require flux.value() > 0 and is_known(catalog, [dose.sample()])
+  claim result.dose == dose and result.weight == weight and is_on_scale(catalog, result, flux)
 
   oxides = catalog.oxides.entry_list()
-  per_mole_of_flux(oxides, moles_in(catalog, [addition], oxides, moles_per_weight(oxides)), flux)
+  in_sample = moles_in(catalog, [dose.sample()], oxides, moles_per_weight(oxides))
+  moles = in_sample.map(count => count.mul(weight.numerator))
+  Addition { dose, weight, amounts: per_mole_of_flux(oxides, moles, flux.mul(weight.denominator)) }
 }
 
 internal fn check_known(catalog: Catalog, portions: [Portion]) {

@@ -1,4 +1,5 @@
 import ./catalog { Basis, Ingredient, Oxide, Percent }
+import ./doses { Share }
 
 fn ingredient(basis: Basis, loss: Percent, percentages: List<(Text, Percent)>) -> Ingredient {
   Ingredient { basis, loss, percentages: Map.of_pairs(percentages) }
@@ -29,6 +30,10 @@ fn studio() -> Catalog {
 
 fn portions(lines: List<(Text, Weight)>) -> List<Portion> {
   lines.map(((ingredient, weight)) => Portion { ingredient, weight })
+}
+
+fn by_weight(lines: List<(Text, Weight)>) -> List<Dose> {
+  lines.map(((ingredient, weight)) => Dose { ingredient, quantity: :weight(weight) })
 }
 
 fn shown(amounts: [Amount]) -> Text {
@@ -77,7 +82,7 @@ test "an unknown ingredient is the reason given, since it may be the missing flu
 
 fn lime_glaze_with(additions: List<(Text, Weight)>) -> Conversion {
   base = portions([("whiting", 200), ("silica", 240)])
-  convert(studio(), Recipe { base, additions: portions(additions) })
+  convert(studio(), Recipe { base, additions: by_weight(additions) })
 }
 
 test "each addition is reported for one mole of the base's flux, with its loss counted" {
@@ -90,7 +95,7 @@ test "each addition is reported for one mole of the base's flux, with its loss c
 }
 
 test "a flux among the additions doesn't rescue a base with none" {
-  recipe = Recipe { base: portions([("silica", 100)]), additions: portions([("whiting", 5)]) }
+  recipe = Recipe { base: portions([("silica", 100)]), additions: by_weight([("whiting", 5)]) }
   expect convert(studio(), recipe) fails :no_flux
 }
 
@@ -100,7 +105,7 @@ test "an unknown addition is refused" {
 }
 
 test "what's wrong with the base is the reason given, whatever is wrong with the additions" {
-  additions = portions([(each("rutile", "talc"), 4)])
+  additions = by_weight([(each("rutile", "talc"), 4)])
   expect convert(studio(), Recipe {
     base: portions([("witing", 1)]),
     additions,
@@ -130,4 +135,44 @@ test "neither the order of the lines nor the size of the batch matters" (
   scaled = base.reversed().map(portion => Portion { ..portion, weight: portion.weight * batches })
   expected = unity_formula(studio(), base)
   for i, amount in unity_formula(studio(), scaled) { expect amount.moles.equals(expected[i].moles) }
+}
+
+fn percentage_added(base: List<Portion>, ingredient: Str, share: Share) -> Addition {
+  additions =
+    by_weight([("kaolin", 1000)]) + [Dose { ingredient, quantity: :percent_of_base(share) }]
+  convert(studio(), Recipe { base, additions }).additions[1]
+}
+
+test "a percentage is of the base's raw weight, without the other additions" {
+  base = portions([("whiting", 150), ("gum", 50), ("silica", 250), ("whiting", 50)])
+  added = percentage_added(base, "whiting, as fired", 10)
+  expect added.weight.to_fixed(0) == "50"
+  expect shown(added.amounts) == "K2O 0.000, CaO 0.250, Al2O3 0.000, SiO2 0.000"
+}
+
+test "a percentage may stand for less or more than a Weight can hold" {
+  least = percentage_added(portions([("whiting", 0.000000001)]), "whiting", 0.1)
+  expect least.weight.to_fixed(12) == "0.000000000001"
+  expect least.amounts[1].moles.to_fixed(3) == "0.001"
+
+  base = portions([("whiting", 9_000_000_000), ("whiting", 9_000_000_000)])
+  most = percentage_added(base, "whiting", 9_000_000_000)
+  expect most.weight.to_fixed(0) == "1620000000000000000"
+  expect most.amounts[1].moles.to_fixed(0) == "90000000"
+}
+
+test "a percentage's moles don't depend on the size of the batch" (
+  lines: List<(Stock, Grams)>,
+  added: Stock,
+  share: Share,
+  extra_batches: u8,
+) {
+  base = portions([("feldspar", 1)])
+    + lines.map(((stock, weight)) => Portion { ingredient: stock.label, weight })
+  batches = Int(extra_batches) + 1
+  scaled = base.map(portion => Portion { ..portion, weight: portion.weight * batches })
+  expected = percentage_added(base, added.label, share).amounts
+  for i, amount in percentage_added(scaled, added.label, share).amounts {
+    expect amount.moles.equals(expected[i].moles)
+  }
 }

@@ -4,6 +4,7 @@ pub module
 
 import unicode
 import ./catalog { Basis, Catalog, Ingredient, MolarMass, Number, Oxide, Percent, Weight }
+import ./doses { Dose }
 import ./glaze { Portion, Recipe }
 import ./sections { Entry, Mistake, Section }
 
@@ -105,7 +106,7 @@ fn RecipeFile.add(edit self, section: Section) {
       @catalog.oxides[entry.name] = read_oxide(entry)
     }
     "base" => @recipe.base.append(read_portions(section.entries))
-    "additions" => @recipe.additions.append(read_portions(section.entries))
+    "additions" => @recipe.additions.append(read_doses(section.entries))
     else => {
       name = ingredient_name(section.title) else fail unknown_title(section.line)
       if @catalog.ingredients.has(name) { fail given_twice(section.line, name) }
@@ -149,7 +150,7 @@ pub spec fn gives_all(found: [Section], whole: RecipeFile) -> Bool {
 
   (every section in found { is_known_title(section.title) })
     and gives_portions(entries_under("base", found), whole.recipe.base)
-    and gives_portions(entries_under("additions", found), whole.recipe.additions)
+    and gives_doses(entries_under("additions", found), whole.recipe.additions)
     and gives_oxides(entries_under("oxides", found), whole.catalog.oxides)
     and gives_ingredients(ingredient_sections(found), whole.catalog.ingredients)
 }
@@ -173,6 +174,14 @@ pub spec fn entries_under(title: Str, found: [Section]) -> [Entry] {
 pub spec fn gives_portions(entries: [Entry], portions: [Portion]) -> Bool {
   portions.size == entries.size and every i, portion in portions {
     portion.ingredient == entries[i].name and spells(entries[i].value, portion.weight)
+  }
+}
+
+pub spec fn gives_doses(entries: [Entry], additions: [Dose]) -> Bool {
+  additions.size == entries.size and every i, dose in additions {
+    dose.ingredient == entries[i].name
+      and dose.quantity is :weight(weight)
+      and spells(entries[i].value, weight)
   }
 }
 
@@ -324,9 +333,17 @@ fn read_portions(entries: [Entry]) -> List<Portion> {
 }
 
 fn read_portion(entry: Entry) -> Portion {
-  weight =
-    Weight.of(read_number(entry, entry.value)) else fail expected(entry, "a weight of 0 or more")
-  Portion { ingredient: entry.name, weight }
+  Portion { ingredient: entry.name, weight: read_weight(entry) }
+}
+
+fn read_doses(entries: [Entry]) -> List<Dose> {
+  claim if succeeds { gives_doses(entries, result) }
+
+  entries.map(entry => Dose { ingredient: entry.name, quantity: :weight(read_weight(entry)) })
+}
+
+fn read_weight(entry: Entry) -> Weight {
+  Weight.of(read_number(entry, entry.value)) else fail expected(entry, "a weight of 0 or more")
 }
 
 fn read_number(entry: Entry, digits: Str) -> Number {

@@ -31,7 +31,7 @@ test "sections may come in any order, and more than once" {
       Portion { ingredient: "Ball clay #4", weight: 20.5 },
       Portion { ingredient: "Whiting", weight: 0 },
     ],
-    additions: [Portion { ingredient: "Rutile", weight: 4 }],
+    additions: [Dose { ingredient: "Rutile", quantity: :weight(4) }],
   }
 }
 
@@ -49,9 +49,9 @@ test "a second section adds to the first, and a repeated line is kept" {
     [additions]
     """).recipe
   silica = Portion { ingredient: "Silica", weight: 30 }
-  rutile = Portion { ingredient: "Rutile", weight: 4 }
+  rutile = Dose { ingredient: "Rutile", quantity: :weight(4) }
   expect recipe.base == [silica, silica]
-  expect recipe.additions == [rutile, Portion { ingredient: "Cobalt", weight: 1 }, rutile]
+  expect recipe.additions == [rutile, Dose { ingredient: "Cobalt", quantity: :weight(1) }, rutile]
 }
 
 test "every value is read as it was written" (
@@ -235,7 +235,7 @@ test "several files make one catalog and one recipe, in their order" {
   ])
   expect whole.catalog.oxides.keys() == ["SiO2", "CaO"]
   expect whole.recipe.base.map(portion => portion.ingredient) == ["Silica"]
-  expect whole.recipe.additions.map(portion => portion.ingredient) == ["Rutile", "Cobalt"]
+  expect whole.recipe.additions.map(dose => dose.ingredient) == ["Rutile", "Cobalt"]
   expect parse_numbered([]) == parse("")
 }
 
@@ -251,7 +251,7 @@ test "nothing at the end of a file changes how the next is read" (more: Text) {
   alone = parse(first).recipe catch _ { return }
   expect parse_numbered([first, "[additions]\nCopper = 4"]).recipe == Recipe {
     base: alone.base,
-    additions: alone.additions + [Portion { ingredient: "Copper", weight: 4 }],
+    additions: alone.additions + [Dose { ingredient: "Copper", quantity: :weight(4) }],
   }
 
   expect mistake_among([first, "0 = 4"]).starts_with("2: line 1: expected a section")

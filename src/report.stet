@@ -4,9 +4,11 @@ pub module
 
 import printf
 import unicode
+import ./catalog { Number }
 import ./changes { Change }
+import ./doses { Dose }
 import ./fraction { Places }
-import ./glaze { Addition, Amount, Conversion, Portion, Recipe }
+import ./glaze { Addition, Amount, Conversion, Recipe }
 import ./recipe_file
 import ./rework { Reworked }
 
@@ -22,10 +24,19 @@ pub fn render(conversion: Conversion, places: Places) -> Text {
 }
 
 fn heading(addition: Addition) -> Text {
-  name = printf.replace_control_chars(addition.portion.ingredient)
-  weight = addition.portion.weight.text().without_trailing_zeros()
-  "Addition: {name} (weight {weight}), in moles per mole of base flux"
+  name = printf.replace_control_chars(addition.dose.ingredient)
+  quantity = match addition.dose.quantity {
+    :weight(weight) => "weight {short_text(weight)}"
+    :percent_of_base(share) => {
+      weight = addition.weight.to_fixed(Number.places).without_trailing_zeros()
+      "{short_text(share)}% of base, weight {weight}"
+    }
+  }
+
+  "Addition: {name} ({quantity}), in moles per mole of base flux"
 }
+
+fn short_text(number: Number) -> Text { number.text().without_trailing_zeros() }
 
 // Lists the fluxes first. An oxide is left out only if there's none at all, so a trace that rounds
 // to zero still has its line.
@@ -63,8 +74,14 @@ pub fn render_reworked(reworked: Reworked, places: Places) -> Text fails Unwrita
   }
 
   recipe = reworked.recipe
-  var text = section("base", recipe.base)
-  if not recipe.additions.is_empty() { text += section("additions", recipe.additions) }
+  var text = section(
+    "base",
+    recipe.base.map(portion => line(portion.ingredient, short_text(portion.weight))),
+  )
+  if not recipe.additions.is_empty() {
+    text += section("additions", recipe.additions.map(dose_line))
+  }
+
   text += "# Unity formula, in moles: old, new, change\n"
   rows = reworked.changes.map(change => change_row(change, places))
   text += unicode.format_table(rows, [:left, :left, :right, :right, :right])
@@ -77,16 +94,20 @@ fn reads_back_as(text: Str, recipe: Recipe) -> Bool {
   file.recipe == recipe and file.catalog.oxides.is_empty() and file.catalog.ingredients.is_empty()
 }
 
-// Unlike in a table, a name keeps its tabs and other control characters, or it wouldn't read back.
-fn section(title: Str, portions: [Portion]) -> Text {
-  var text = "[{title}]\n"
-  for portion in portions {
-    // A byte-order mark at the very start of a line would be dropped.
-    if portion.ingredient.starts_with("\u{feff}") { text += " " }
-    text += "{portion.ingredient} = {portion.weight.text().without_trailing_zeros()}\n"
-  }
+fn section(title: Str, lines: [Text]) -> Text { "[{title}]\n{lines.join("")}\n" }
 
-  text + "\n"
+fn dose_line(dose: Dose) -> Text {
+  match dose.quantity {
+    :weight(weight) => line(dose.ingredient, short_text(weight))
+    :percent_of_base(share) => line(dose.ingredient, "{short_text(share)}%")
+  }
+}
+
+// Unlike in a table, a name keeps its tabs and other control characters, or it wouldn't read back.
+fn line(name: Str, value: Str) -> Text {
+  // A byte-order mark at the very start of a line would be dropped.
+  indent = if name.starts_with("\u{feff}") { " " } else { "" }
+  "{indent}{name} = {value}\n"
 }
 
 fn change_row(change: Change, places: Places) -> List<Text> {

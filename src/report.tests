@@ -1,8 +1,9 @@
-import ./glaze
+import ./doses { Share }
+import ./glaze { Portion }
 import ./recipe_file { NamedText }
 import ./rework { Swap }
 
-const catalog = """
+const shelf = """
   [oxides]
   SiO2 = 60 non-flux
   CoO = 75 non-flux
@@ -22,7 +23,7 @@ const catalog = """
   """
 
 fn rendered(recipe: Str, places: Places = 3) -> Text {
-  file = recipe_file.parse("{catalog}\n{recipe}")
+  file = recipe_file.parse("{shelf}\n{recipe}")
   render(glaze.convert(file.catalog, file.recipe), places)
 }
 
@@ -53,6 +54,22 @@ test "each addition has its own table, where a trace still shows" {
       """
 }
 
+test "a percentage's heading has its weight too, rounded half up to 9 decimals" {
+  cases: List<(Share, Str)> = [
+    (2.50, "2.5% of base, weight 2.75"),
+    (100, "100% of base, weight 110"),
+    (0, "0% of base, weight 0"),
+    (0.000000015, "0.000000015% of base, weight 0.000000017"),
+    (0.000000014, "0.000000014% of base, weight 0.000000015"),
+    (9_000_000_000, "9000000000% of base, weight 9900000000"),
+  ]
+  (share, shown) = each(cases)
+  file = recipe_file.parse("{shelf}\n[base]\nWhiting = 50\nSilica = 60")
+  additions: List<Dose> = [Dose { ingredient: "Cobalt", quantity: :percent_of_base(share) }]
+  conversion = glaze.convert(file.catalog, Recipe { ..file.recipe, additions })
+  expect render(conversion, each(0, 18)).contains("Addition: Cobalt ({shown}), in moles per")
+}
+
 test "a name can't send an escape sequence to the terminal" {
   name = "red\u{1b}[31m"
   text = rendered(
@@ -63,7 +80,7 @@ test "a name can't send an escape sequence to the terminal" {
 }
 
 fn rewritten(recipe: Str, swap: Swap, places: Places = 3) -> Text {
-  file = recipe_file.parse("{catalog}\n{recipe}")
+  file = recipe_file.parse("{shelf}\n{recipe}")
   render_reworked(rework.apply(file.catalog, file.recipe, swap, places), places)
 }
 
@@ -98,7 +115,7 @@ test "the table may have more places than the weights" {
 }
 
 fn materials_with(name: Str) -> Text {
-  "{catalog}\n[ingredient {name}]\nbasis = raw\nloss = 0\nCaO = 28\nSiO2 = 72"
+  "{shelf}\n[ingredient {name}]\nbasis = raw\nloss = 0\nCaO = 28\nSiO2 = 72"
 }
 
 // Uses the name for an ingredient of the base and for an addition.

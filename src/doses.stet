@@ -1,0 +1,54 @@
+// How much of an addition a recipe calls for, and exactly what that weighs.
+
+pub module
+
+import big { Integer }
+import ./catalog { Number, Weight }
+import ./fraction { Fraction }
+import ./glaze { Portion }
+
+pub type Share = Number where it >= 0  // A percentage that may be over 100.
+
+pub type Quantity = weight(Weight) | percent_of_base(Share)
+
+// A line of a recipe's additions.
+pub data Dose { ingredient: Text, quantity: Quantity }
+
+const whole: Share = 100
+
+// The raw weight of all the base's lines, in billionths.
+pub spec fn total_weight(base: [Portion]) -> Int { base.sum(portion => portion.weight.units) }
+
+// The weight that a quantity stands for. It counts units of 10^-20, so nothing has to be rounded.
+pub spec fn exact_weight(quantity: Quantity, base: [Portion]) -> Int {
+  match quantity {
+    :weight(weight) => weight.units * 100_000_000_000
+    :percent_of_base(share) => share.units * total_weight(base)
+  }
+}
+
+// Returns the base's weight in billionths. It may be more than a Weight can hold.
+internal fn weigh(base: [Portion]) -> Integer {
+  claim result.value() == total_weight(base) and result.value() >= 0
+
+  var total = Integer.from_int(0)
+  for portion in base { total = total.add_int(portion.weight.units) }
+  total
+}
+
+// Returns what to weigh out, for a base that weighs `base_total` billionths.
+internal fn Quantity.weight_in(self, base_total: Integer) -> Fraction {
+  proved require base_total.value() >= 0
+
+  units = match self {
+    :weight(weight) => Integer.from_int(weight.units).mul_int(whole.units)
+    :percent_of_base(share) => base_total.mul_int(share.units)
+  }
+
+  Fraction(units, Integer.from_int(whole.units).mul_int(1_000_000_000))
+}
+
+// Returns a weight of 1 of the ingredient.
+pub fn Dose.sample(self) -> Portion { Portion { ingredient: @ingredient, weight: 1 } }
+
+pub spec fn samples(doses: [Dose]) -> [Portion] { doses.map(dose => dose.sample()) }
