@@ -288,7 +288,7 @@ const shelf: Str = embed "../examples/materials.glaze"
 const copper: Str = embed "../examples/copper.glaze"
 const to_wollastonite = "--without Whiting --with Wollastonite"
 
-fn expect_rework(options: Str, recipe: Str, expected: CommandResult) {
+fn expect_run(options: Str, recipe: Str, expected: CommandResult) {
   with_tool(() => {
     write_file("materials.glaze", shelf)
     write_file("recipe.glaze", recipe)
@@ -310,7 +310,7 @@ test "a swap keeps the formula, and the additions" with scenarios {
     #   SiO2  2.000  2.000  +0.000
 
     """
-  expect_rework(to_wollastonite, copper, CommandResult { stdout })
+  expect_run(to_wollastonite, copper, CommandResult { stdout })
 }
 
 test "--places rounds the weights, and the new formula is of those" with scenarios {
@@ -325,7 +325,7 @@ test "--places rounds the weights, and the new formula is of those" with scenari
 
     """
   recipe = "[base]\nWhiting = 0.05\nSilica = 0.06\n"
-  expect_rework("--places 2 {to_wollastonite}", recipe, CommandResult { stdout })
+  expect_run("--places 2 {to_wollastonite}", recipe, CommandResult { stdout })
 }
 
 test "a formula that can't be kept gets the closest mix, and a warning" with scenarios {
@@ -340,7 +340,7 @@ test "a formula that can't be kept gets the closest mix, and a warning" with sce
     """
   stderr = "glaze: warning: SiO2 changes by +0.499\n"
   recipe = "[base]\nWhiting = 50\nSilica = 15\n"
-  expect_rework(to_wollastonite, recipe, CommandResult { stdout, stderr })
+  expect_run(to_wollastonite, recipe, CommandResult { stdout, stderr })
 }
 
 test "of several exact mixes, the one that needs least of the last names is taken" with scenarios {
@@ -359,7 +359,7 @@ test "of several exact mixes, the one that needs least of the last names is take
   options = "--without Dolomite --with Whiting --with Talc --with Silica --with Wollastonite"
     + " --with Magnesite"
   recipe = "[base]\nSilica = 40\nDolomite = 50\nSilica = 20\n"
-  expect_rework(options, recipe, CommandResult { stdout })
+  expect_run(options, recipe, CommandResult { stdout })
 }
 
 test "a flux that's lost is shared among the others, and each gets a warning" with scenarios {
@@ -386,10 +386,7 @@ test "a flux that's lost is shared among the others, and each gets a warning" wi
 
     """
   recipe = "[base]\nWhiting = 30\nMagnesite = 16\nSilica = 600\n\n[additions]\nMagnesite = 8\n"
-  expect_rework("--without Magnesite --with 'Copper oxide'", recipe, CommandResult {
-    stdout,
-    stderr,
-  })
+  expect_run("--without Magnesite --with 'Copper oxide'", recipe, CommandResult { stdout, stderr })
 }
 
 test "a refused swap prints its reason, and no recipe" with scenarios {
@@ -399,7 +396,7 @@ test "a refused swap prints its reason, and no recipe" with scenarios {
     ("--with Wollastonite --with 'Frit 3134'", `unknown ingredient "Frit 3134"`),
     ("--without Whiting", "the ingredients to choose from have no flux"),
   )
-  expect_rework(options, copper, refusal(reason))
+  expect_run(options, copper, refusal(reason))
 }
 
 test "warnings about analyses come before those about changes" with scenarios {
@@ -409,4 +406,107 @@ test "warnings about analyses come before those about changes" with scenarios {
       == `glaze: warning: the raw percentages and loss of "Sand" total 0%,`
         + " so check them and its basis\nglaze: warning: SiO2 changes by -2.000\n"
   })
+}
+
+test "a percentage is shown with the weight that it stands for" with scenarios {
+  stdout = """
+    Unity formula, in moles
+      CaO   1.000  flux
+      SiO2  2.000
+
+    Addition: Copper oxide (4% of base, weight 4.4), in moles per mole of base flux
+      CuO  0.110  flux
+
+    """
+  expect_run("", clear + "\n[additions]\nCopper oxide = 4%\n", CommandResult { stdout })
+}
+
+test "percentages and weights may be mixed, and the base may be in a later file" with scenarios {
+  stdout = """
+    Unity formula, in moles
+      CaO   1.000  flux
+      SiO2  2.000
+
+    Addition: Copper oxide (2.5% of base, weight 137.5), in moles per mole of base flux
+      CuO  0.069  flux
+
+    Addition: Talc (weight 100), in moles per mole of base flux
+      MgO   0.032  flux
+      SiO2  0.043
+
+    Addition: Copper oxide (weight 137.5), in moles per mole of base flux
+      CuO  0.069  flux
+
+    """
+  with_tool(() => {
+    write_file("materials.glaze", shelf)
+    write_file(
+      "green.glaze",
+      "[additions]\nCopper oxide = 2.50 %\nTalc = 100\nCopper oxide = 137.5\n",
+    )
+    write_file("bucket.glaze", "[base]\nWhiting = 2500\nSilica = 3000\n")
+    expect run_command("materials.glaze green.glaze bucket.glaze") == CommandResult { stdout }
+  })
+}
+
+test "a percentage counts the base's later lines too, and may be 0 or over 100" with scenarios {
+  stdout = """
+    Unity formula, in moles
+      MgO   0.08333  flux
+      CaO   0.91667  flux
+      SiO2  1.66667
+
+    Addition: Wollastonite (150% of base, weight 180), in moles per mole of base flux
+      CaO   2.53575  flux
+      SiO2  2.53330
+
+    Addition: Copper oxide (0% of base, weight 0), in moles per mole of base flux
+      no oxides
+
+    """
+  recipe = "[base]\nWhiting = 20\nSilica = 60\n\n"
+    + "[additions]\nWollastonite = 150%\nCopper oxide = 0%\n\n"
+    + "[base]\nWhiting = 30\nDolomite = 10\n"
+  expect_run("--places 5", recipe, CommandResult { stdout })
+}
+
+test "a percentage's moles come from its exact weight, and not the heading's" with scenarios {
+  stdout = """
+    Unity formula, in moles
+      CaO   1.0000  flux
+      SiO2  2.0000
+
+    Addition: Copper oxide (5% of base, weight 0.000000001), in moles per mole of base flux
+      CuO  0.1375  flux
+
+    """
+  recipe = "[base]\nWhiting = 0.000000005\nSilica = 0.000000006\n\n[additions]\nCopper oxide = 5%\n"
+  expect_run("--places 4", recipe, CommandResult { stdout })
+}
+
+test "--places doesn't round a percentage's heading" with scenarios {
+  stdout = """
+    Unity formula, in moles
+      CaO   1.0  flux
+      SiO2  1.4
+
+    Addition: Copper oxide (0.25% of base, weight 0.22901), in moles per mole of base flux
+      CuO  0.0  flux
+
+    """
+  recipe = "[base]\nWhiting = 50\nSilica = 41.604\n\n[additions]\nCopper oxide = 0.25%\n"
+  expect_run("--places 1", recipe, CommandResult { stdout })
+}
+
+test "a percentage that's misplaced, malformed or of an unknown name is refused" with scenarios {
+  needs = "needs a number such as 12.5, up to 9 billion and with at most 9 decimals, but has"
+  (recipe, reason) = each(
+    (clear.replace("60", "50%"), "recipe.glaze: line 3: \"Silica\" {needs} \"50%\""),
+    (
+      "{clear}\n[additions]\nCopper oxide = 4%%\n",
+      "recipe.glaze: line 6: \"Copper oxide\" {needs} \"4%%\"",
+    ),
+    ("{clear}\n[additions]\nRutile = 0%\n", "unknown ingredient \"Rutile\""),
+  )
+  expect_run("", recipe, refusal(reason))
 }

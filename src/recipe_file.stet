@@ -4,7 +4,7 @@ pub module
 
 import unicode
 import ./catalog { Basis, Catalog, Ingredient, MolarMass, Number, Oxide, Percent, Weight }
-import ./doses { Dose }
+import ./doses { Dose, Quantity, Share }
 import ./glaze { Portion, Recipe }
 import ./sections { Entry, Mistake, Section }
 
@@ -179,9 +179,18 @@ pub spec fn gives_portions(entries: [Entry], portions: [Portion]) -> Bool {
 
 pub spec fn gives_doses(entries: [Entry], additions: [Dose]) -> Bool {
   additions.size == entries.size and every i, dose in additions {
-    dose.ingredient == entries[i].name
-      and dose.quantity is :weight(weight)
-      and spells(entries[i].value, weight)
+    dose.ingredient == entries[i].name and gives_quantity(entries[i].value, dose.quantity)
+  }
+}
+
+// It's a percentage just when it ends in a %.
+pub spec fn gives_quantity(value: Str, quantity: Quantity) -> Bool {
+  opaque
+
+  match quantity {
+    :weight(weight) => not value.ends_with("%") and spells(value, weight)
+    :percent_of_base(share) =>
+      value.strip_suffix("%") is some(digits) and spells(unicode.trim(digits), share)
   }
 }
 
@@ -339,7 +348,16 @@ fn read_portion(entry: Entry) -> Portion {
 fn read_doses(entries: [Entry]) -> List<Dose> {
   claim if succeeds { gives_doses(entries, result) }
 
-  entries.map(entry => Dose { ingredient: entry.name, quantity: :weight(read_weight(entry)) })
+  entries.map(entry => Dose { ingredient: entry.name, quantity: read_quantity(entry) })
+}
+
+fn read_quantity(entry: Entry) -> Quantity {
+  claim if succeeds { gives_quantity(entry.value, result) }
+
+  digits = entry.value.strip_suffix("%") else return :weight(read_weight(entry))
+  share = Share.of(read_number(entry, unicode.trim(digits)))
+    else fail expected(entry, "a percentage of 0 or more")
+  :percent_of_base(share)
 }
 
 fn read_weight(entry: Entry) -> Weight {

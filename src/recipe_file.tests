@@ -107,6 +107,38 @@ test "a number that can't be held exactly is refused, and not rounded" {
   expect mistake_in("[base]\nA = {value}").starts_with(`line 2: "A" needs a number such as 12.5`)
 }
 
+test "an addition is a percentage just when a % follows its number" (share: Share) {
+  expect parse("[additions]\nA = {share}{each("", " ")}%\nA = {share}").recipe.additions == [
+    Dose { ingredient: "A", quantity: :percent_of_base(share) },
+    Dose { ingredient: "A", quantity: :weight(share) },
+  ]
+}
+
+test "a percentage's number may be written in any way that a weight may" {
+  digits = each("0", "-0", "+4", ".5", "4.", "1.5e2", "4.0000000000")
+  share = parse("[base]\nA = {digits}").recipe.base[0].weight
+  expect parse("[additions]\nA = {digits}%").recipe.additions[0].quantity == :percent_of_base(share)
+}
+
+test "a malformed percentage is refused" {
+  value = each("%", "%4", "4%%", "4% %", "4%5", "4% of base", "4 5%", "0.0000000001%", "1e10%")
+  expect mistake_in("[additions]\nA = {value}")
+    == `line 2: "A" needs a number such as 12.5, up to 9 billion and with at most 9 decimals,`
+      + " but has \"{value}\""
+  expect mistake_in("[additions]\nA = -4%")
+    == `line 2: "A" needs a percentage of 0 or more, but has "-4%"`
+}
+
+test "no other number may have a %" {
+  text = each(
+    "[base]\nA = 4%",
+    "[oxides]\nA = 4% flux",
+    "[ingredient B]\nA = 4%",
+    "[ingredient B]\nloss = 4 %",
+  )
+  expect mistake_in(text).starts_with("line 2: ") and mistake_in(text).contains("needs a number")
+}
+
 test "nothing may be defined twice" {
   expect mistake_in("[oxides]\nA = 1 flux\nA = 2 flux") == `line 3: "A" is given twice`
   expect mistake_in("[ingredient A]\nbasis = raw\nloss = 0\n[ingredient A]")
@@ -166,6 +198,7 @@ test "outside a name, any run of spaces reads as a plain space does" {
     _Talc_=_20_
     _[_additions_]_
     _Talc_=_1_
+    _Talc_=_1_%_
     """
   gap = "{each(spaces.char_list())}{each("", " ", "\t", "\u{a0}")}"
   expect parse(layout.replace("_", gap)) == parse(layout.replace("_", " "))
