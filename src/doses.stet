@@ -48,6 +48,22 @@ internal fn Quantity.weight_in(self, base_total: Integer) -> Fraction {
   Fraction(units, Integer.from_int(whole.units).mul_int(1_000_000_000))
 }
 
+// Returns a quantity that weighs just as much in a new base as this one does in the old, or none if
+// a recipe can't give one. It's a weight wherever it can be. The totals are in billionths.
+internal fn Quantity.carried_over(self, old_total: Integer, new_total: Integer) -> Quantity? {
+  :percent_of_base(share) = self else return self
+  units = old_total.mul_int(share.units)
+  if exact_quotient(units, Integer.from_int(whole.units)) is some(weight) { return :weight(weight) }
+  :percent_of_base(try exact_quotient(units, new_total))
+}
+
+// Returns that many billionths, or none if they aren't a whole number that a recipe can give.
+fn exact_quotient(dividend: Integer, divisor: Integer) -> Weight? {
+  division = try dividend.div_rem_floor(divisor)
+  if not division.remainder.is_zero() { return none }
+  Weight.of(Number.units(try division.quotient.to_int()))
+}
+
 // Returns a weight of 1 of the ingredient.
 pub fn Dose.sample(self) -> Portion { Portion { ingredient: @ingredient, weight: 1 } }
 

@@ -510,3 +510,19 @@ test "a percentage that's misplaced, malformed or of an unknown name is refused"
   )
   expect_run("", recipe, refusal(reason))
 }
+
+test "a percentage keeps its strength through a swap, or the swap is refused" with scenarios {
+  with_tool(() => {
+    write_file("materials.glaze", shelf)
+    write_file("old.glaze", clear + "[additions]\nCopper oxide = 4%\n")
+    write_file("new.glaze", run_command("{to_wollastonite} materials.glaze old.glaze").stdout)
+    expect run_command("materials.glaze new.glaze").stdout
+      .ends_with("Copper oxide (weight 4.4), in moles per mole of base flux\n  CuO  0.110  flux\n")
+
+    write_file("old.glaze", clear + "[additions]\nCopper oxide = 4.000000001%\n")
+    expect run_command("{to_wollastonite} materials.glaze old.glaze") == refusal(
+      `the addition "Copper oxide" has to keep its weight, but that's too large or has too many`
+        + " decimals for a recipe file, so give it as a weight in place of a percentage"
+    )
+  })
+}

@@ -101,6 +101,11 @@ test "a reworked recipe has its additions, and its table's numbers are aligned r
     """
 }
 
+test "a percentage that stays one is written with its %" {
+  expect rewritten("[base]\nWhiting = 1\n[additions]\nCobalt = 0.000000050 %", Swap {})
+    .contains("[additions]\nCobalt = 0.00000005%\n")
+}
+
 test "the table may have more places than the weights" {
   expect rewritten("[base]\nWhiting = 100\nSilica = 0.000000001", Swap {}, 12) == """
     [base]

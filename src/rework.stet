@@ -6,6 +6,7 @@ import big { Integer }
 import ./catalog { Catalog, Number }
 import ./changes { Change }
 import ./closest { Yield, is_closest, mixed_flux }
+import ./doses { Dose, exact_weight }
 import ./doubts { Doubt }
 import ./fraction { Fraction, Places }
 import ./glaze { Portion, Recipe, Refusal, is_known, is_used, weight_left }
@@ -30,6 +31,7 @@ pub type SwapRefusal =
   | no_flux_listed
   | no_flux_once_rounded
   | too_heavy(ingredient: Text)
+  | weight_not_kept(ingredient: Text)
 
 pub SwapRefusal is Shown {
   fn text(self) -> Text {
@@ -41,14 +43,18 @@ pub SwapRefusal is Shown {
       :no_flux_listed => "the ingredients to choose from have no flux"
       :no_flux_once_rounded => "the new base has no flux once its weights are rounded"
       :too_heavy(ingredient) => "the new weight of \"{ingredient}\" is too large for a recipe file"
+      :weight_not_kept(ingredient) =>
+        "the addition \"{ingredient}\" has to keep its weight, but that's too large or has too many"
+          + " decimals for a recipe file, so give it as a weight in place of a percentage"
     }
   }
 }
 
-// Returns the recipe with a new base, whose weights have `places` digits, but 9 at most.
+// Returns the recipe with a new base, whose weights have `places` digits, but 9 at most. Its
+// additions keep their weights, which a percentage wouldn't if it were just copied.
 pub fn apply(catalog: Catalog, recipe: Recipe, swap: Swap, places: Places) -> Reworked
     fails Refusal | SwapRefusal {
-  claim if succeeds { result.recipe.additions == recipe.additions }
+  claim if succeeds { keeps_additions(recipe, result.recipe) }
   claim if succeeds {
     choices(recipe.base, swap) returns listed
       and exact_weights(catalog, recipe.base, listed) returns exact
@@ -66,7 +72,7 @@ pub fn apply(catalog: Catalog, recipe: Recipe, swap: Swap, places: Places) -> Re
   names = choices(recipe.base, swap)
   base = rounded_base(catalog, names, exact_weights(catalog, recipe.base, names), places)
   Reworked {
-    recipe: Recipe { base, additions: recipe.additions },
+    recipe: Recipe { base, additions: kept_additions(recipe, base) },
     changes: changes.between(before, glaze.unity_formula(catalog, base)),
     doubts: doubts.find(catalog, Recipe { ..recipe, base: recipe.base + one_of_each(names) }),
   }
@@ -179,6 +185,26 @@ pub spec fn is_rounded_from(
     portion.ingredient == names[kept[at]]
       and portion.weight.units == exact[kept[at]].rounded(digits) * pow10(9 - digits)
   }
+}
+
+// Each addition is there, in order, and weighs just what it did. One that was a weight still is.
+pub spec fn keeps_additions(before: Recipe, after: Recipe) -> Bool {
+  after.additions.size == before.additions.size and every i, dose in before.additions {
+    after.additions[i].ingredient == dose.ingredient
+      and exact_weight(after.additions[i].quantity, after.base)
+        == exact_weight(dose.quantity, before.base)
+      and if dose.quantity is :weight(_) { after.additions[i] == dose }
+  }
+}
+
+fn kept_additions(recipe: Recipe, new_base: [Portion]) -> List<Dose> {
+  old_total = doses.weigh(recipe.base)
+  new_total = doses.weigh(new_base)
+  recipe.additions.map(dose => {
+    quantity = dose.quantity.carried_over(old_total, new_total)
+      else fail SwapRefusal.weight_not_kept(dose.ingredient)
+    Dose { ..dose, quantity }
+  })
 }
 
 // Returns each name with its weight rounded, and leaves out those that are then 0.

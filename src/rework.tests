@@ -134,6 +134,31 @@ test "additions take no part in the match, and stay just as they were" {
   expect result.additions == studio(recipe).recipe.additions
 }
 
+fn additions_of(lines: Str) -> List<Dose> { studio("[additions]\n{lines}").recipe.additions }
+
+test "a percentage becomes the weight that it stood for, since the base's total may change" {
+  recipe = "{clear}\n[additions]\nTalc = 4%\nTalc = 4\nGum = 0%\nTalc = 0.00000001%"
+  swap = each(swapping(["Whiting"], ["Wollastonite"]), Swap {})
+  expect reworked(recipe, swap, each(0, 9)).recipe.additions
+    == additions_of("Talc = 4.4\nTalc = 4\nGum = 0\nTalc = 0.000000011")
+}
+
+test "if no file could give that weight, a percentage of the new base may" {
+  tiny = "Whiting = 0.000000005\nSilica = 0.000000005\n[additions]\nTalc = 3%"
+  expect reworked(tiny, Swap {}, 9).recipe.additions == additions_of("Talc = 3%")
+  expect reworked(tiny, swapping(["Silica"], ["Slurry"]), 9).recipe.additions
+    == additions_of("Talc = 2%")
+  huge = "Whiting = 9000000000\n[additions]\nTalc = 200%"
+  expect reworked(huge, Swap {}).recipe.additions == additions_of("Talc = 200%")
+}
+
+test "a percentage whose weight can't be kept exactly is refused, and not rounded" {
+  recipe =
+    "Whiting = 50\nSilica = 6000\n[additions]\nGum = 1%\nTalc = {each("0.000000001", "9e9")}%"
+  swap = swapping(["Whiting"], ["Wollastonite"])
+  expect reworked(recipe, swap) fails SwapRefusal.weight_not_kept("Talc")
+}
+
 test "what's wrong with the recipe is refused before what's wrong with the swap" {
   swap = swapping(["Talc"], ["Flint"])
   expect reworked("{clear}\n[additions]\nRutile = 1", swap) fails Refusal.unknown_ingredient(
