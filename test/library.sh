@@ -13,8 +13,9 @@ echo 'CaO 1.00, SiO2 2.50' | diff - out
 
 # Each module in README.md's table can be used, and its failures can be caught.
 cat > src/main.stet <<'END'
-import studio/glaze { Refusal }
+import studio/glaze { Recipe, Refusal }
 import studio/glaze/changes { Change }
+import studio/glaze/doses { Dose }
 import studio/glaze/doubts { Doubt }
 import studio/glaze/fraction { Fraction }
 import studio/glaze/recipe_file { FileMistake, NamedText }
@@ -56,6 +57,11 @@ fn main() {
   two_limes = "{lime}\n[ingredient B]\nbasis = raw\nloss = 72\nCaO = 28\n[base]\nA = 1"
   Console.print(swapped(two_limes, Swap { leave_out: ["A"] }))
   Console.print(swapped(two_limes, Swap { leave_out: ["A"], bring_in: ["B"] }))
+
+  file = recipe_file.parse(two_limes)
+  dose = Dose { ingredient: "B", quantity: :percent_of_base(4) }
+  added = glaze.convert(file.catalog, Recipe { ..file.recipe, additions: [dose] }).additions[0]
+  Console.print(added.weight.to_fixed(2))
 }
 END
 
@@ -74,4 +80,5 @@ B = 2
 # Unity formula, in moles: old, new, change
 #   CaO  1.0  1.0  +0.0  flux
 +0.00 false
+0.04
 END

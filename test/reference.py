@@ -37,7 +37,8 @@ def make_glaze(oxide_count, ingredient_count, base_count, addition_count):
         names = rng.choices(list(ingredients), k=count)
         return [(name, number(rng.choice([100, 9 * 10**9]))) for name in names]
 
-    return Glaze(oxides, ingredients, portions(base_count), portions(addition_count))
+    additions = [(name, n + rng.choice(["", "", "%", " %"])) for name, n in portions(addition_count)]
+    return Glaze(oxides, ingredients, portions(base_count), additions)
 
 
 def with_unknown_names(glaze):
@@ -145,6 +146,19 @@ def rounded(value, places):
     return f"{whole}.{part:0{places}}" if places else str(whole)
 
 
+def short(value):
+    return rounded(value, 9).rstrip("0").rstrip(".")
+
+
+def total_of(base):
+    return sum(Fraction(weight) for _, weight in base)
+
+
+def weight_of(quantity, base_total):
+    """Returns the exact weight that an addition's line stands for."""
+    return Fraction(quantity[:-1]) * base_total / 100 if quantity.endswith("%") else Fraction(quantity)
+
+
 class Refusal(Exception):
     """Holds the kind of refusal, and its message."""
 
@@ -179,8 +193,11 @@ def expected_lines(glaze, places):
         return rows or ["no oxides"]
 
     lines = ["Unity formula, in moles"] + table(base)
-    for name, weight in glaze.additions:
-        lines += ["", f"Addition: {name} (weight {weight}), in moles per mole of base flux"]
+    base_total = total_of(glaze.base)
+    for name, quantity in glaze.additions:
+        weight = weight_of(quantity, base_total)
+        share = f"{quantity.rstrip(' %')}% of base, " if quantity.endswith("%") else ""
+        lines += ["", f"Addition: {name} ({share}weight {short(weight)}), in moles per mole of base flux"]
         lines += table(moles(glaze, [(name, weight)]))
     return lines
 

@@ -10,7 +10,7 @@ from pathlib import Path
 sys.dont_write_bytecode = True
 from reference import (Glaze, Ingredient, Oxide, Refusal, check_names, expected_lines,
                        expected_warnings, in_files, make_glaze, moles, outcome, rng, rounded,
-                       run_program, with_unknown_names)
+                       run_program, short, total_of, weight_of, with_unknown_names)
 
 LARGEST_WEIGHT = Fraction(2**63 - 1, 10**9)
 
@@ -100,12 +100,25 @@ def rounded_base(glaze, names, weights, places):
     return base
 
 
-def expected_outcome(glaze, names, base, places):
-    lines = []
-    for title, portions in [("[base]", base), ("[additions]", glaze.additions)]:
-        if portions:
-            weights = [rounded(Fraction(weight), 9).rstrip("0").rstrip(".") for _, weight in portions]
-            lines += [title, *(f"{name} = {w}" for (name, _), w in zip(portions, weights)), ""]
+def kept_additions(glaze, base):
+    """Returns each addition as it's written for the new base, or raises a Refusal."""
+    additions = []
+    for name, quantity in glaze.additions:
+        weight = weight_of(quantity, total_of(glaze.base))
+        ways = [(weight, ""), (100 * weight / total_of(base), "%")]
+        exact = [short(n) + sign for n, sign in ways if Fraction(short(n)) == n <= LARGEST_WEIGHT]
+        if not exact:
+            raise Refusal("weight not kept", f'the addition "{name}" has to keep its weight, but'
+                          " that's too large or has too many decimals for a recipe file, so give it"
+                          " as a weight in place of a percentage")
+        additions.append((name, exact[0]))
+    return additions
+
+
+def expected_outcome(glaze, names, base, additions, places):
+    lines = ["[base]", *(f"{name} = {short(Fraction(weight))}" for name, weight in base), ""]
+    if additions:
+        lines += ["[additions]", *(f"{name} = {quantity}" for name, quantity in additions), ""]
 
     warnings = expected_warnings(glaze._replace(base=glaze.base + [(name, 1) for name in names]))
     old, new = formula_of(glaze, glaze.base), formula_of(glaze, base)
@@ -136,12 +149,12 @@ def run_rework(glaze, without, with_, places):
     return run_program(["--places", str(places), *options], input=text_of(glaze))
 
 
-def check_read_back(glaze, base, printed, places):
+def check_read_back(glaze, base, additions, printed, places):
     lines = text_of(glaze._replace(base=[], additions=[])).splitlines()
     Path("materials").write_text("\n".join(line for line in lines if line != "[base]"))
     Path("printed").write_text(printed)
     tables = run_program(["--places", str(places), "materials", "printed"]).stdout.splitlines()
-    expected = expected_lines(glaze._replace(base=base), places)
+    expected = expected_lines(glaze._replace(base=base, additions=additions), places)
     assert [" ".join(line.split()) for line in tables] == expected, printed
 
 
@@ -154,12 +167,13 @@ def check(glaze, without, with_, places, subsets=every_subset):
         names = listed(glaze, without, with_)
         weights, is_tied = best_weights(glaze, names, subsets(names))
         base = rounded_base(glaze, names, weights, places)
+        additions = kept_additions(glaze, base)
     except Refusal as refusal:
         kind, message = refusal.args
         assert outcome(run) == (1, "", f"glaze: {message}\n"), context
         return kind
-    assert outcome(run) == expected_outcome(glaze, names, base, places), context
-    check_read_back(glaze, base, run.stdout, places)
+    assert outcome(run) == expected_outcome(glaze, names, base, additions, places), context
+    check_read_back(glaze, base, additions, run.stdout, places)
     return "tied" if is_tied else "reworked"
 
 
@@ -181,7 +195,8 @@ def glaze_with_ties():
         for i in range(7)
     }
     base = [(name, str(rng.randint(0, 4) * 10)) for name in rng.choices(list(ingredients), k=4)]
-    return Glaze(oxides, ingredients, base, [])
+    added = rng.choices(["2.5", "2.5%", "150 %", "0.000000001%"], [3, 3, 3, 1], k=rng.randint(0, 2))
+    return Glaze(oxides, ingredients, base, [("Frit 0", quantity) for quantity in added])
 
 
 outcomes = Counter()
@@ -193,7 +208,7 @@ for _ in range(250):
     outcomes[check_any_swap(glaze, names)] += 1
     glaze = make_glaze(3, 6, 2, 1)
     outcomes[check_any_swap(with_unknown_names(glaze), list(glaze.ingredients))] += 1
-assert len(outcomes) == 14 and outcomes["tied"] >= 50, f"an outcome is hardly tried: {outcomes}"
+assert len(outcomes) == 15 and outcomes["tied"] >= 50, f"an outcome is hardly tried: {outcomes}"
 
 
 def long_number(most):
