@@ -6,7 +6,6 @@
 pub module
 
 import ./catalog { Basis, Catalog, Ingredient, Number }
-import ./doses { samples }
 import ./glaze { Recipe, is_used }
 
 // Published analyses often miss 100% by a point or so.
@@ -39,8 +38,10 @@ pub fn find(catalog: Catalog, recipe: Recipe) -> List<Doubt> {
       and doubt.total.units == accounted_for(ingredient)
   }
 
-  added = recipe.additions.map(dose => dose.sample())
-  used = Set.of((recipe.base + added).map(portion => portion.ingredient))
+  used = Set.of(
+    recipe.base.map(portion => portion.ingredient) + recipe.additions.map(dose => dose.ingredient)
+  )
+  prove every name: Text { used.has(name) == is_in_recipe(name, recipe) }
   var doubts = List<Doubt>()
   for name, ingredient in catalog.ingredients {
     total = analysis_total(ingredient)
@@ -53,8 +54,13 @@ pub fn find(catalog: Catalog, recipe: Recipe) -> List<Doubt> {
 }
 
 pub spec fn deserves_a_doubt(recipe: Recipe, name: Str, ingredient: Ingredient) -> Bool {
-  (is_used(name, recipe.base) or is_used(name, samples(recipe.additions)))
-    and not 98_000_000_000 <= accounted_for(ingredient) <= 102_000_000_000
+  is_in_recipe(name, recipe) and not 98_000_000_000 <= accounted_for(ingredient) <= 102_000_000_000
+}
+
+pub spec fn is_in_recipe(name: Str, recipe: Recipe) -> Bool {
+  opaque
+
+  is_used(name, recipe.base) or any dose in recipe.additions { dose.ingredient == name }
 }
 
 // How much of the material an analysis accounts for, in billionths of a percent.
