@@ -113,9 +113,6 @@ pub proof fn a_percentage_is_its_weight(
 
   if convert(catalog, one) returns first and convert(catalog, other) returns second {
     flux = first.formula[0].moles.denominator
-    prove second.formula[0].moles.denominator == flux
-    prove is_on_scale(catalog, first.additions[i], flux)
-    prove is_on_scale(catalog, second.additions[j], flux)
     prove first.additions[i].weight.numerator.value()
       == second.additions[j].weight.numerator.value()
     scale_cancels(catalog, first.additions[i], second.additions[j], flux, flux, 1, 1)
@@ -142,8 +139,6 @@ pub proof fn a_percentage_ignores_the_batch_size(
   if convert(catalog, one) returns first and convert(catalog, other) returns second {
     total_scales(one.base, other.base, times, over)
     flux_scales(catalog, one.base, other.base, first.formula, second.formula, times, over)
-    prove is_on_scale(catalog, first.additions[i], first.formula[0].moles.denominator)
-    prove is_on_scale(catalog, second.additions[i], second.formula[0].moles.denominator)
     if one.additions[i].quantity is :percent_of_base(share) {
       product_scales(
         share.units,

@@ -82,7 +82,6 @@ proof fn scale_cancels(
   claim has_same_moles(before.amounts, after.amounts)
 
   oxides = catalog.oxides.entry_list()
-  prove before.dose.sample() == after.dose.sample()
   prove every i in 0..oxides.size {
     before.amounts[i].moles.numerator.value() * after.amounts[i].moles.denominator.value()
       == after.amounts[i].moles.numerator.value() * before.amounts[i].moles.denominator.value()
@@ -109,14 +108,6 @@ proof fn scale_cancels(
       times,
       over,
     )
-    ratio_stays(
-      old_moles.numerator.value(),
-      new_moles.numerator.value(),
-      old_moles.denominator.value(),
-      new_moles.denominator.value(),
-      times,
-      over,
-    )
   }
 }
 
@@ -134,9 +125,4 @@ proof fn product_scales(
   require divisor > 0 and y * divisor == factor * x and new_y * divisor == factor * new_x
   require new_x * over == x * times
   claim new_y * over == y * times
-}
-
-proof fn ratio_stays(x: Int, new_x: Int, y: Int, new_y: Int, times: Int, over: Int) {
-  require over > 0 and new_x * over == x * times and new_y * over == y * times
-  claim x * new_y == new_x * y
 }
