@@ -63,9 +63,8 @@
   then of the one before it, and so on. A repeated name counts once, at its first place.
 - An ingredient of the base is on the list even if its weight is 0.
 - Additions are never rounded, merged or left out, even at a weight of 0.
-- A percentage is written as the exact weight that it stood for in the old base. If a recipe file
-  can't give that number, it's written as the percentage of the new base that weighs just the same.
-  If a file can't give that either, the swap is refused.
+- A percentage is written as a weight whenever a file can give that exactly, even if it's 0 or the
+  base's total hasn't changed.
 - The table has each oxide that's in either formula. A change that shows as zero has a `+`. A warning
   goes by the exact change, and shows it as the table does.
 - The warnings about analyses come first, in the catalog's order, once for each ingredient that's in

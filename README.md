@@ -54,7 +54,8 @@ isn't UTF-8, and 3 if the output was lost. The reason goes to standard error.
     loss = 37
     CoO = 100
 
-- Weights are of the raw ingredients, all in the same unit. That goes for additions too.
+- Weights are of the raw ingredients, all in the same unit. That goes for additions too, unless
+  they're percentages.
 - Every ingredient gives its ignition `loss`, as a percentage of its raw weight, and its `basis`:
   - `raw`: the percentages are of the raw weight. They already allow for the loss, and with it they
     total about 100.
@@ -66,6 +67,22 @@ isn't UTF-8, and 3 if the output was lost. The reason goes to standard error.
   `#6 Tile = 20`, and never a comment. To comment out a line, put `#` and a space before it.
   A comment needs no space, though, so `#OM4 = 20` is skipped without a warning.
 - Sections may come in any order.
+
+## An addition as a percentage
+
+    [additions]
+    Copper oxide = 4%
+
+That's 4% of the total raw weight of the base's lines, wherever they come and in whichever file. Other
+additions aren't part of the total. With a base that totals 110, the heading says what to weigh out:
+
+    Addition: Copper oxide (4% of base, weight 4.4), in moles per mole of base flux
+      CuO  0.110  flux
+
+- The number is written as a weight is, and may be 0 or over 100. Spaces may come before the `%`.
+- Percentages and weights may be mixed. No other number in a file may have a `%`.
+- The heading's weight is rounded half up to 9 decimals, whatever `--places` says. The moles come from
+  the exact weight.
 
 ## Several files
 
@@ -111,6 +128,10 @@ settle or give off gas differently, even when the formula is the same.
   so on. So name first the ones that you'd rather use.
 - Before rounding, it brings as much flux as the old base, so your additions keep their weights and
   their strength.
+- The base's total may change, so a percentage is written as the weight that it stood for. Here `4%`
+  would become `4.4`, since 4% of the new base is only 3.567. If that weight is too large or has more
+  than 9 decimals, it's written as the percentage of the new base that weighs exactly the same. If a
+  file can't give that either, the swap is refused, and you can give the addition as a weight.
 - Each weight is rounded once, to `--places` digits but 9 at most, and left out if it's then 0. "New"
   is the formula of the weights as printed.
 - An oxide that changes by more than 0.05 gets a warning, such as
@@ -131,6 +152,7 @@ imports to those. None of these modules reads or writes anything itself.
 |-|-|
 | glaze.stet | `convert(catalog, recipe)`, which returns the formula and the additions, or fails with a `Refusal`. `unity_formula(catalog, base)` is for a base alone |
 | catalog.stet | `Catalog`, `Oxide` and `Ingredient` |
+| doses.stet | `Dose { ingredient, quantity }`, a line of a recipe's additions. Its quantity is `:weight(4.4)` or `:percent_of_base(4)`. For each, `convert` returns an `Addition { dose, weight, amounts }`, whose weight is exact |
 | fraction.stet | The exact results, with `to_fixed(places)` and `equals` |
 | recipe_file.stet | `parse(text)`, which returns a catalog and a recipe. `parse_all(files)` does that for a list of `NamedText { name, text }`, or fails with a `FileMistake { file, mistake }` |
 | sections.stet | `Mistake`, the line and the reason that `parse` fails with |
@@ -148,6 +170,8 @@ Proved of the library's exact results, for every catalog and recipe:
 - Ignition loss is taken off once for fired percentages, and not again for raw ones. So raw and
   fired analyses of one material leave the same weight of each oxide.
 - Additions never shift the base's formula.
+- A percentage weighs exactly that share of the base's total, and gives just the same moles as that
+  weight. Multiplying every base weight by the same number never changes those moles.
 - A recipe is refused just when its base leaves no flux, or it uses an ingredient or an oxide that
   isn't in the catalog.
 - The reason is a true one: a name that it gives is used by the recipe and missing from the catalog.
@@ -162,8 +186,8 @@ Proved of every file that `parse` accepts, and of every list of files that `pars
 command reads with the first for one file or standard input, and with the second for more.
 - Only blank lines and comments are skipped, and no odd line break hides a line inside a comment.
   `#OM4 = 20` is a comment, and no line that begins with `#` and a digit is.
-- The base and the additions have just the lines of their sections, in order, with the weights as
-  written, however many such sections there are.
+- The base and the additions have just the lines of their sections, in order, with the weights and
+  percentages as written, however many such sections there are.
 - The catalog has each oxide and ingredient as it was written, and no definition replaces another.
   Each ingredient stated its basis and its loss.
 - Each file's sections come from its own text alone, so nothing at the end of one changes how a line
@@ -174,7 +198,8 @@ Proved of every recipe that's reworked:
 - The list has just the base's ingredients that aren't left out, and those that are brought in.
 - The exact weights bring the same moles of flux as the old base. The new base has each of them
   rounded once, half up, in the list's order, and leaves out just those that are then 0.
-- The additions stay as they were, and never change the new base.
+- The additions keep their order and their exact weights, even those given as percentages. One that's
+  given as a weight stays as it was. They never change the new base.
 - The changes give each oxide that's in either formula, with its true amounts in the old base and in
   the rounded one. `is_large` is true just when those are more than 0.05 apart.
 
@@ -195,9 +220,10 @@ Only tested:
 - That a recipe can list any ingredient that's accepted.
 - Which unknown name is given, if the base has several or the additions do.
 - In reworking: the list's order, which of several equally close mixes is taken, which swaps are
-  refused and why, the size and sign that are shown for a change, which analyses get a warning, and
-  that the printed recipe gives the new formula when it's named with a materials file.
-- The wording of refusals and warnings, and which numbers go where in the tables.
+  refused and why, whether a percentage becomes a weight, the size and sign that are shown for a
+  change, which analyses get a warning, and that the printed recipe gives the new formula when it's
+  named with a materials file.
+- The wording of refusals and warnings, and which numbers go where in the tables and their headings.
 - The command itself: that it prints what the library returns, its options and its exit codes.
 - That another project can add the library and call it.
 
