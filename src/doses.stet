@@ -65,6 +65,10 @@ fn exact_quotient(dividend: Integer, divisor: Integer) -> Weight? {
 }
 
 // Returns a weight of 1 of the ingredient.
-pub fn Dose.sample(self) -> Portion { Portion { ingredient: @ingredient, weight: 1 } }
+pub fn Dose.sample(self) -> Portion {
+  claim result.ingredient == @ingredient and result.weight == 1
+
+  Portion { ingredient: @ingredient, weight: 1 }
+}
 
 pub spec fn samples(doses: [Dose]) -> [Portion] { doses.map(dose => dose.sample()) }
