@@ -163,29 +163,31 @@ imports to those. None of these modules reads or writes anything itself.
 
 ## What's proved, and what's tested
 
-Proved of the library's exact results, for every catalog and recipe:
+The proofs are about the library. That the command prints the library's answers, each in its right
+place, is only tested.
+
+Proved of converting, for every catalog and recipe:
 - The fluxes total exactly one mole.
-- The oxides are in proportion to their weights after firing, each divided by its molar mass. Each
-  addition's oxides are on the same scale.
+- The oxides are in proportion to their weights after firing, each divided by its molar mass. An
+  addition's oxides are counted the same way, per mole of the base's flux.
 - Ignition loss is taken off once for fired percentages, and not again for raw ones. So raw and
   fired analyses of one material leave the same weight of each oxide.
 - Additions never shift the base's formula.
 - A percentage weighs exactly that share of the base's total, and gives just the same moles as that
   weight. Multiplying every base weight by the same number never changes those moles.
-- A recipe is refused just when its base leaves no flux, or it uses an ingredient or an oxide that
-  isn't in the catalog.
-- The reason is a true one: a name that it gives is used by the recipe and missing from the catalog.
+- Once it's been read, a recipe is refused if its base leaves no flux, or if it uses an ingredient or
+  an oxide that isn't in the catalog, and never otherwise.
+- The reason is true. A name that it calls unknown is used by the recipe and missing from the catalog.
   It blames a lack of flux only if the whole base is known, and an addition only if nothing is wrong
   with the base.
-- `to_fixed` writes the exact value, rounded once to the nearest digit, with a half going up.
-  `equals` is true just when two values are the same.
-- Each ingredient of the recipe that's more than two points from 100% gets one doubt from `find`,
-  with its true total, and no other gets any.
+- A `Fraction`'s `to_fixed` writes its exact value, rounded once, with a half going up. Its `equals`
+  says whether two values are exactly the same.
+- `doubts.find` gives one warning, with the true total, for each ingredient of the recipe whose
+  analysis is more than two points from 100%. It gives no others.
 
-Proved of every file that `parse` accepts, and of every list of files that `parse_all` accepts. The
-command reads with the first for one file or standard input, and with the second for more.
+Proved of reading, for any file or files that are accepted:
 - Only blank lines and comments are skipped, and no odd line break hides a line inside a comment.
-  `#OM4 = 20` is a comment, and no line that begins with `#` and a digit is.
+  `#OM4 = 20` counts as a comment. A line that begins with `#` and a digit never does.
 - The base and the additions have just the lines of their sections, in order, with the weights and
   percentages as written, however many such sections there are.
 - The catalog has each oxide and ingredient as it was written, and no definition replaces another.
@@ -195,23 +197,27 @@ command reads with the first for one file or standard input, and with the second
 - At most one file has a `[base]` title, and that file gives the whole base.
 
 Proved of every recipe that's reworked:
-- The list has just the base's ingredients that aren't left out, and those that are brought in.
-- The exact weights bring the same moles of flux as the old base. The new base has each of them
-  rounded once, half up, in the list's order, and leaves out just those that are then 0.
+- The list to choose from has the base's ingredients that aren't left out, those that are brought
+  in, and no others.
+- Before rounding, the new base brings the same moles of flux as the old. Rounding can change that,
+  and so the additions' strength, with no warning. Use enough `--places` for the size of your weights.
+- Each new weight is rounded once, half up. The new base has all that aren't then 0, in the list's
+  order.
 - The additions keep their order and their exact weights, even those given as percentages. One that's
-  given as a weight stays as it was. They never change the new base.
-- The changes give each oxide that's in either formula, with its true amounts in the old base and in
-  the rounded one. `is_large` is true just when those are more than 0.05 apart.
+  given as a weight stays as it was.
+- The additions never change the new base, though a percentage can get the swap refused.
+- Each oxide that's in either formula has a `Change`, with its true moles in the old base and in the
+  rounded one. Its `is_large` says whether those are more than 0.05 apart.
 
 Checked on every call, with a proof that the check is enough:
 - Before rounding, no weight is below zero, and no mix of the listed ingredients is closer to the old
-  formula. The search would panic rather than return another mix. That it always finds this one is
+  formula. If the search found any other mix, the program would panic. That this never happens is
   only tested.
 - The printed recipe, read by itself, gives just the new base and the additions, and defines no oxide
-  or ingredient.
+  or ingredient. If it didn't, it would be refused.
 
-It's also proved that `parse`, `parse_all`, `convert`, `unity_formula`, `to_fixed` and `render` never
-panic, short of running out of memory or stack.
+It's also proved that `parse`, `parse_all`, `convert`, `unity_formula`, `render` and a `Fraction`'s
+`to_fixed` never panic, short of running out of memory or stack. That isn't proved of reworking.
 
 Only tested:
 - That well-formed files are accepted, and the file, line and reason given for those that aren't.
@@ -219,12 +225,14 @@ Only tested:
   or warning.
 - That a recipe can list any ingredient that's accepted.
 - Which unknown name is given, if the base has several or the additions do.
-- In reworking: the list's order, which of several equally close mixes is taken, which swaps are
-  refused and why, whether a percentage becomes a weight, the size and sign that are shown for a
-  change, which analyses get a warning, and that the printed recipe gives the new formula when it's
-  named with a materials file.
+- In reworking:
+  - the list's order, and which of several equally close mixes is taken
+  - which swaps are refused and why, and which analyses get a warning
+  - whether a percentage is written as a weight
+  - the size and sign that are shown for a change, by its `size` and `to_fixed`
+  - that the printed recipe gives the new formula when it's named with a materials file.
 - The wording of refusals and warnings, and which numbers go where in the tables and their headings.
-- The command itself: that it prints what the library returns, its options and its exit codes.
+- The command's options and exit codes.
 - That another project can add the library and call it.
 
 test/reference.py compares the command's tables, warnings and refusals of a recipe with a separate
@@ -232,8 +240,7 @@ calculation, on generated files of up to 20,000 recipe lines, both piped in and 
 test/rework.py compares reworked recipes with a search of every subset of the list, reads each one
 back, and times 16 ingredients over 20 oxides.
 
-Checked at run time: the total for a warning panics if it overflows, which takes an analysis of over
-90 million oxides.
+`doubts.find` panics if an analysis's total overflows, which takes over 90 million oxides.
 
 The proofs are about calls that return. They rely on Stet's own libraries for big integers, and for
 reading decimals, splitting lines and words, and trimming spaces.
