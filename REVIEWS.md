@@ -47,3 +47,57 @@ the fourth gives any warning or refusal.
    last comment with no line break hides the next file's `[additions]`, so `Copper oxide = 4` goes
    into the base, and CaO is 0.909 in place of 1.000. README.md doesn't warn against joining.
 7. **`#OM4 = 20` is skipped as a comment.** The owner has already settled this one.
+
+## 2027-01-06, at bdb4c44
+A second review of the same code, which looked where the first didn't. **No bug found,** but made-up
+materials can make a swap miss its ticket's time. That and four more limits are listed below.
+
+### What I tried
+- About 4,000 swaps with 9 to 16 ingredients on the list, against an exact solver that works another
+  way. Half used typical analyses of 35 real materials, and half used round numbers. Over 2,000 had
+  ties. Every weight agreed to 9 decimals, and the slowest swap took 0.02 s.
+- Materials that were built to be the solver's worst case (item 3).
+- Options that are empty, misspelt, repeated or lack a value, `-` and `--`, folders, and file names
+  that aren't UTF-8.
+- 10,000 files with only 32 descriptors, and their 10,000 warnings through stalled and non-blocking
+  pipes. Input a byte at a time and from a terminal, and each standard stream closed. What could be
+  read or written arrived whole.
+- Names with subscripts, in Japanese and in Persian. Quantities such as `1/2`, `2-4%` and `4g`, and
+  comments at the end of a line, which were all refused.
+- Ways to save a reworked recipe and name it again (items 2 and 4).
+
+### For the owner to decide
+The worst is first. All but the third use examples/materials.glaze.
+
+1. **A swap can bring in an ingredient whose weight was 0, with no warning.** A potter may write 0 to
+   mean "leave it out", but NOTES.md keeps it on the list, and README.md doesn't mention the case.
+   With `Whiting = 50`, `Silica = 60`, `Dolomite = 3` and `Copper oxide = 0` in the base,
+   `--without Dolomite` gives the clear glaze `Copper oxide = 0.6`. With real materials, leaving out
+   0.8 of lithium carbonate took a lead frit from 0 to 0.996, so a lead-free glaze got 0.011 of PbO.
+   The recipe and the table show it, but it's under 0.05. Should an oxide that's new always warn?
+2. **Saving a swap at the end of its own recipe blends the two.** On a copy of examples/copper.glaze,
+   run `--without Whiting --with Talc`, and append the output with `>>`. The file then gives MgO 0.500
+   and CaO 0.500, which is neither glaze, and lists the copper twice, at 0.050. There's no warning.
+   It's the same gap as joining with `cat`. Should a second `[base]` in one file warn?
+3. **A swap of 16 ingredients over 17 oxides can take 34 s.** The ticket for reworking says that 16
+   over 20 "should take a few seconds at most". Save what this Python prints, and name it with
+   `--without Lime --with=F{15..0}` in bash:
+
+       print("[base]\nLime = 100\n[ingredient Lime]\nbasis = raw\nloss = 0\nCaO = 100")
+       print("[oxides]\nCaO = 56 flux")
+       for j in range(16): print(f"O{j} = 60.{j + 1:09} non-flux")
+       for i in range(16):
+           print(f"[ingredient F{i}]\nbasis = raw\nloss = {92 - 6 * i}\nCaO = 5\nO{i} = 3")
+           for j in range(i): print(f"O{j} = 6")
+
+   The answer, `F0 = 2000`, is right, and takes 0.003 s in the order `F{0..15}`. Each ingredient more
+   than doubles the time. Molar masses with 3 decimals take 13 s. I don't count it as a bug, since no
+   potter would have these materials: moving their percentages by up to 0.1 made it fast again.
+4. **Some reworked recipes can't be named with the files that they came from.** README.md says to
+   leave out a file that gave additions. But say that green.glaze has both `[ingredient Malachite]`
+   and the addition `Malachite = 4%`. Without it, the saved swap is refused for an unknown
+   ingredient, and with it, the malachite is reported twice. A swap of a whole file, such as
+   examples/celadon.glaze, is refused beside it for a second base. Either has to be split by hand.
+5. **`--without` leaves the ingredient among the additions.** With whiting in the base and
+   `Whiting = 5` added, `--without Whiting --with Wollastonite` still calls for those 5, with no
+   warning. That follows the ticket, but the potter may have run out of it.
