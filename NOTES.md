@@ -1,11 +1,7 @@
 # Notes
 
 ## Open questions
-- **Should a reworked recipe keep a percentage's weight, or its number?** It can't keep both, since
-  the base's total changes. Swapping whiting for wollastonite takes 110 to 89.183, so `4%` would go
-  from 4.4 to 3.567, and be a fifth weaker. Here it keeps its weight, by rule 10, and is written `4.4`.
-- **May that weight be rounded, if a recipe file can't give it exactly?** Here rule 10 outranks "with
-  any option", so that swap is refused. It takes a weight with over 9 decimals, or over 9 billion.
+None.
 
 ## Rules that must always hold
 1. The fluxes in my unity formula total exactly one mole.
