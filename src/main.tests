@@ -526,3 +526,38 @@ test "a percentage keeps its strength through a swap, or the swap is refused" wi
     )
   })
 }
+
+test "a swap doesn't bring in an ingredient that was set to 0" with scenarios {
+  stdout = """
+    [base]
+    Whiting = 53
+    Silica = 60
+
+    # Unity formula, in moles: old, new, change
+    #   MgO   0.028  0.000  -0.028  flux
+    #   CaO   0.972  1.000  +0.028  flux
+    #   SiO2  1.887  1.887  +0.000
+
+    """
+  recipe = clear + "Dolomite = 3\nCopper oxide = 0\n"
+  expect_run("--without Dolomite", recipe, CommandResult { stdout })
+}
+
+test "either option may name an ingredient that was set to 0" with scenarios {
+  stdout = """
+    [base]
+    Talc = 10
+    Silica = 60.4
+    Whiting = 50.715
+
+    # Unity formula, in moles: old, new, change
+    #   MgO   0.136  0.136  +0.000  flux
+    #   CaO   0.864  0.864  +0.000  flux
+    #   SiO2  1.896  1.896  +0.000
+
+    """
+  options = "--without Wollastonite --without Dolomite --with Whiting"
+  recipe = "[base]\nWhiting = 0\nMagnesite = 0\nTalc = 0\n"
+    + "Wollastonite = 60\nSilica = 30\nTalc = 10\nDolomite = 0\n"
+  expect_run(options, recipe, CommandResult { stdout })
+}
