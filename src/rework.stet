@@ -61,6 +61,13 @@ pub fn apply(catalog: Catalog, recipe: Recipe, swap: Swap, places: Places) -> Re
       and is_rounded_from(result.recipe.base, listed, exact, min(places, 9))
   }
 
+  // Nothing is used that was neither weighed into the old base nor asked for.
+  claim if succeeds {
+    every portion in result.recipe.base {
+      is_weighed(portion.ingredient, recipe.base) or swap.bring_in.has(portion.ingredient)
+    }
+  }
+
   // "New" is the formula of the rounded weights, and not of the exact ones.
   claim if succeeds {
     glaze.unity_formula(catalog, recipe.base) returns old_formula
@@ -157,6 +164,11 @@ pub fn exact_weights(catalog: Catalog, base: [Portion], names: [Text]) -> List<F
     goal.flux,
   )
   scaled
+}
+
+// No weight is below 0, so this says that the ingredient's lines total more than 0.
+pub spec fn is_weighed(ingredient: Str, base: [Portion]) -> Bool {
+  any portion in base { portion.ingredient == ingredient and portion.weight > 0 }
 }
 
 pub type Content = closest.Content
