@@ -22,6 +22,7 @@ None.
 12. My additions never change the new base.
 13. A percentage gives just the same moles as the exact weight that it stands for.
 14. Multiplying every base weight by the same number never changes the moles in a percentage's table.
+15. A swap never uses an ingredient that I neither weighed into the base nor named with `--with`.
 
 ## Other rules that a user would notice
 - Names have to match exactly, including their case and the kind of space inside them.
@@ -57,7 +58,7 @@ None.
 ### Reworking a recipe
 - Among equally close mixes, the one with the least weight of the list's last ingredient is taken,
   then of the one before it, and so on. A repeated name counts once, at its first place.
-- An ingredient of the base is on the list even if its weight is 0.
+- An ingredient that's weighed into the base has the place of its first line, even if that one is 0.
 - Additions are never rounded, merged or left out, even at a weight of 0.
 - A percentage is written as a weight whenever a file can give that exactly, even if it's 0 or the
   base's total hasn't changed.

@@ -123,6 +123,8 @@ settle or give off gas differently, even when the formula is the same.
   additions, so leave out any file that gave those.
 - The list to choose from is the base's ingredients, less the `--without` ones, and then the `--with`
   ones. It may have up to 16. Any weight may change, and a `--with` ingredient may go unused.
+- An ingredient whose base lines total 0 is off the list, and doesn't count towards the 16. If
+  `--with` names it, it takes its place among those names. `--without` may still name it.
 - The mix is the one with the least sum of squared differences from the old formula, in moles. Among
   equally close ones, it has the least of the list's last ingredient, then of the one before it, and
   so on. So name first the ones that you'd rather use.
@@ -197,8 +199,9 @@ Proved of reading, for any file or files that are accepted:
 - At most one file has a `[base]` title, and that file gives the whole base.
 
 Proved of every recipe that's reworked:
-- The list to choose from has the base's ingredients that aren't left out, those that are brought
-  in, and no others.
+- The list to choose from has the base's ingredients that weigh more than 0 and aren't left out,
+  those that are brought in, and no others.
+- The new base has no ingredient that was neither weighed into the old one nor brought in.
 - Before rounding, the new base brings the same moles of flux as the old. Rounding can change that,
   and so the additions' strength, with no warning. Use enough `--places` for the size of your weights.
 - Each new weight is rounded once, half up. The new base has all that aren't then 0, in the list's

@@ -101,14 +101,15 @@ pub proof fn additions_never_change_the_new_base(
   }
 }
 
-// Returns the ingredients to choose from: the base's that stay, and then those that are brought in.
+// Returns the ingredients to choose from: the base's that weigh something and aren't left out, and
+// then those that are brought in.
 pub fn choices(base: [Portion], swap: Swap) -> List<Text> fails SwapRefusal {
   claim succeeds
     == every name in swap.leave_out { is_used(name, base) and not swap.bring_in.has(name) }
   claim if succeeds {
     every name: Text {
       result.has(name)
-        == (swap.bring_in.has(name) or (is_used(name, base) and not swap.leave_out.has(name)))
+        == (swap.bring_in.has(name) or (is_weighed(name, base) and not swap.leave_out.has(name)))
     }
   }
 
@@ -120,7 +121,15 @@ pub fn choices(base: [Portion], swap: Swap) -> List<Text> fails SwapRefusal {
   }
 
   left_out = Set.of(swap.leave_out)
-  Set.of(in_base.keys().filter(name => not left_out.has(name)) + swap.bring_in).keys()
+  weighed = weighed_names(base)
+  staying = in_base.keys().filter(name => weighed.has(name) and not left_out.has(name))
+  Set.of(staying + swap.bring_in).keys()
+}
+
+fn weighed_names(base: [Portion]) -> Set<Text> {
+  claim every name: Text { result.has(name) == is_weighed(name, base) }
+
+  Set.of(base.filter(portion => portion.weight > 0).map(portion => portion.ingredient))
 }
 
 // Returns a weight for each name. Their mix has the closest formula to the base's, and as much

@@ -31,9 +31,17 @@ fn base_after(base: Str, swap: Swap, places: Places = 3) -> Text {
 const clear = "Whiting = 50\nSilica = 60"
 
 test "the list is the base less what's left out, then what's brought in, with each name once" {
-  base = studio("Silica = 1\nWhiting = 1\nTalc = 0\nSilica = 1\nWhiting = 1").recipe.base
+  base = studio("Silica = 1\nWhiting = 1\nTalc = 1\nSilica = 1\nWhiting = 1").recipe.base
   expect choices(base, swapping(["Whiting", "Whiting"], ["Gum", "Silica", "Dolomite", "Gum"]))
     == ["Silica", "Talc", "Gum", "Dolomite"]
+}
+
+test "an ingredient is off the list if its lines total 0, and else has the place of its first" {
+  base = studio("Gum = 0\nTalc = 0\nDolomite = 0\nWhiting = 1\nTalc = 1e-9\nGum = 0").recipe.base
+  expect choices(base, swapping(each([], ["Gum"]), [])) == ["Talc", "Whiting"]
+  expect choices(base, swapping([], ["Silica", "Gum", "Slurry"]))
+    == ["Talc", "Whiting", "Silica", "Gum", "Slurry"]
+  expect choices(base, swapping(["Gum"], ["Gum"])) fails SwapRefusal.out_and_in("Gum")
 }
 
 test "each weight is rounded once, to 9 places at most" {
@@ -79,7 +87,7 @@ test "an unknown name on the list is refused, though it wouldn't be chosen" {
 test "the list may have 16 ingredients, but no more" {
   names = List.filled_by(15, i => "Sand {i}")
   sands = names.map(name => "[ingredient {name}]\nbasis = raw\nloss = 0\nSiO2 = 100").join("\n")
-  base = "{clear}\n{sands}"
+  base = "{clear}\nTalc = 0\n{sands}"  // The talc doesn't count.
   expect base_after(base, swapping(["Silica"], names + names)) == "Whiting 50, Sand 0 60"
   expect base_after(base, swapping([], names)) fails SwapRefusal.too_many(17)
   expect base_after(base, swapping(["Whiting"], names + ["Gum"])) fails SwapRefusal.too_many(17)
@@ -89,6 +97,7 @@ test "the list may have 16 ingredients, but no more" {
 test "a list or a rounded base with no flux is refused" {
   expect base_after(clear, swapping(["Whiting"], ["Gum"])) fails SwapRefusal.no_flux_listed
   expect base_after(clear, swapping(["Whiting", "Silica"], [])) fails SwapRefusal.no_flux_listed
+  expect base_after("{clear}\nTalc = 0", swapping(["Whiting"], [])) fails SwapRefusal.no_flux_listed
   expect base_after(
     "Whiting = 0.0004\nSilica = {each(0, 60)}",
     Swap {},

@@ -71,6 +71,14 @@ def every_subset(names):
     return [subset for size in range(len(names)) for subset in combinations(names, size + 1)]
 
 
+def weighed(glaze):
+    """Returns the ingredients whose base lines total more than 0, in order."""
+    totals = Counter()
+    for name, weight in glaze.base:
+        totals[name] += Fraction(weight)
+    return [name for name, total in totals.items() if total > 0]
+
+
 def listed(glaze, without, with_):
     """Returns the list to choose from, or raises a Refusal."""
     base = [name for name, _ in glaze.base]
@@ -79,7 +87,8 @@ def listed(glaze, without, with_):
             raise Refusal("not in the base", f'"{name}" can\'t be left out, since it isn\'t in the base')
         if name in with_:
             raise Refusal("out and in", f'"{name}" can\'t be both left out and brought in')
-    names = list(dict.fromkeys([name for name in base if name not in without] + with_))
+    staying = [name for name in weighed(glaze) if name not in without]
+    names = list(dict.fromkeys(staying + with_))
     check_names(glaze, [(name, 1) for name in names], "list")
     if len(names) > 16:
         message = f"there are {len(names)} ingredients to choose from, and 16 is the most"
