@@ -561,3 +561,32 @@ test "either option may name an ingredient that was set to 0" with scenarios {
     + "Wollastonite = 60\nSilica = 30\nTalc = 10\nDolomite = 0\n"
   expect_run(options, recipe, CommandResult { stdout })
 }
+
+test "a swap that's saved at the end of its own recipe isn't blended with it" with scenarios {
+  recipe = """
+    [base]
+    Whiting = 50
+    Silica = 60
+
+    [additions]
+    Copper oxide = 4
+
+    [base]
+    Silica = 20
+    Talc = 62.5
+
+    [additions]
+    Copper oxide = 4
+
+    # Unity formula, in moles: old, new, change
+    #   MgO   0.000  1.000  +1.000  flux
+    #   CaO   1.000  0.000  -1.000  flux
+    #   SiO2  2.000  2.000  +0.000
+
+    """
+  reason = "line 8: there's already a [base] at line 1"
+  expect_run(each("", to_wollastonite), recipe, refusal("recipe.glaze: {reason}"))
+  with_tool(() => {
+    expect run_command("", input: recipe + shelf) == refusal(reason)
+  })
+}
