@@ -42,7 +42,14 @@ pub fn parse_all(files: [NamedText]) -> RecipeFile fails FileMistake {
 
   claim if succeeds { gives_all(all_sections(files), result) }
 
-  // Two bases are never blended: a file that has a [base] title gives the whole base by itself.
+  // Two bases are never blended: a [base] section gives the whole base by itself.
+  claim if succeeds { base_count(all_sections(files)) <= 1 }
+  claim if succeeds {
+    every section in all_sections(files) {
+      if section.title == "base" { gives_portions(section.entries, result.recipe.base) }
+    }
+  }
+
   claim if succeeds { files.count(file => has_base(sections_of(file))) <= 1 }
   claim if succeeds {
     every file in files {
@@ -123,6 +130,8 @@ pub spec fn sections_of(file: NamedText) -> [Section] {
 pub spec fn all_sections(files: [NamedText]) -> [Section] {
   files.flat_map(file => sections_of(file))
 }
+
+pub spec fn base_count(found: [Section]) -> Int { found.count(section => section.title == "base") }
 
 pub spec fn has_base(found: [Section]) -> Bool {
   any section in found { section.title == "base" }
