@@ -13,9 +13,9 @@ None.
    in my recipe is skipped or guessed at.
 6. The number that I read is the exact answer, rounded once.
 7. Nothing at the end of one file changes how a line of the next is read.
-8. Splitting an accepted file between its sections, with the base kept in one piece and the pieces
-   named in order, never changes my tables or warnings.
-9. Two files' bases are never blended into one formula.
+8. Splitting an accepted file between its sections, with the pieces named in order, never changes my
+   tables or warnings.
+9. Two bases are never blended, in one file or several.
 10. A reworked recipe, read back with my materials, gives just the formula shown as new, and my
     additions as they were.
 11. Before rounding, no mix of the listed ingredients is closer to my old formula.
@@ -31,9 +31,9 @@ None.
   since no recipe could list it.
 - An ingredient that's in the base twice counts twice, and one that's added twice is reported twice.
 - A comment needs no space after its `#`, so `#OM4 = 20` is skipped without a word.
-- A second `[base]`, `[additions]` or `[oxides]` section adds to the first. But only one file may have
-  `[base]` sections. The first such title in a later file is refused, even if either section is
-  empty, and the reason names the file that has the base. A file that's named twice counts as two.
+- A second `[additions]` or `[oxides]` section adds to the first. A second `[base]` is refused at its
+  title. The reason gives the first one's line if it's in the same file, and otherwise names its file.
+  A file that's named twice counts as two.
 - A line ends at LF or CR LF. One that has another kind of line break inside it, such as a CR by
   itself or U+2028, is refused, even if it's a comment.
 - An oxide, an ingredient or a line of an analysis that's defined twice is refused at the later

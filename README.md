@@ -66,7 +66,10 @@ isn't UTF-8, and 3 if the output was lost. The reason goes to standard error.
 - A comment takes a whole line, and begins with `#`. But `#` and a digit begin a name, as in
   `#6 Tile = 20`, and never a comment. To comment out a line, put `#` and a space before it.
   A comment needs no space, though, so `#OM4 = 20` is skipped without a warning.
-- Sections may come in any order.
+- Sections may come in any order, and `[additions]` and `[oxides]` may be repeated. A second `[base]`
+  is refused, even if either is empty: `glaze: line 8: there's already a [base] at line 1`.
+- If you join files with `cat` or `>>`, end the first with a line break. Otherwise a comment on its
+  last line hides the next one's title, and the lines below that go into the section above.
 
 ## An addition as a percentage
 
@@ -93,7 +96,7 @@ Keep your oxides and ingredients in one file, and name it with whichever recipe 
 - The files make one catalog and one recipe. Their order sets the order of oxides and additions.
 - Each is read by itself. Its last line and its last section end with it, so every file needs a title
   above its first entry.
-- Only one file may have `[base]` sections, and any may have `[additions]`. No oxide or ingredient may
+- Only one file may have a `[base]`, and any may have `[additions]`. No oxide or ingredient may
   be defined in two.
 - A mistake is given with its file, and its line in that file, as in
   `glaze: clear.glaze: line 5: "Silica" is given twice`.
@@ -119,8 +122,8 @@ you like. Either one makes the command print a reworked recipe in place of its t
 **This matches chemistry alone, so the glaze still needs a test firing.** Other ingredients can melt,
 settle or give off gas differently, even when the formula is the same.
 
-- The output is a recipe file. Save it, and name it with your materials file. It has all of your
-  additions, so leave out any file that gave those.
+- The output is a recipe file. Save it by itself, and name it with your materials file. It has all of
+  your additions, so leave out any file that gave those.
 - The list to choose from is the base's ingredients, less the `--without` ones, and then the `--with`
   ones. It may have up to 16. Any weight may change, and a `--with` ingredient may go unused.
 - An ingredient whose base lines total 0 is off the list, and doesn't count towards the 16. If
@@ -191,12 +194,12 @@ Proved of reading, for any file or files that are accepted:
 - Only blank lines and comments are skipped, and no odd line break hides a line inside a comment.
   `#OM4 = 20` counts as a comment. A line that begins with `#` and a digit never does.
 - The base and the additions have just the lines of their sections, in order, with the weights and
-  percentages as written, however many such sections there are.
+  percentages as written, however many sections of additions there are.
 - The catalog has each oxide and ingredient as it was written, and no definition replaces another.
   Each ingredient stated its basis and its loss.
 - Each file's sections come from its own text alone, so nothing at the end of one changes how a line
   of the next is read. They count in the order of the files.
-- At most one file has a `[base]` title, and that file gives the whole base.
+- There's at most one `[base]` title in all the files, and its section gives the whole base.
 
 Proved of every recipe that's reworked:
 - The list to choose from has the base's ingredients that weigh more than 0 and aren't left out,
@@ -224,8 +227,7 @@ It's also proved that `parse`, `parse_all`, `convert`, `unity_formula`, `render`
 
 Only tested:
 - That well-formed files are accepted, and the file, line and reason given for those that aren't.
-- That splitting an accepted file between its sections, with the base in one piece, changes no table
-  or warning.
+- That splitting an accepted file between its sections changes no table or warning.
 - That a recipe can list any ingredient that's accepted.
 - Which unknown name is given, if the base has several or the additions do.
 - In reworking:

@@ -464,10 +464,14 @@ test "a percentage counts the base's later lines too, and may be 0 or over 100" 
       no oxides
 
     """
-  recipe = "[base]\nWhiting = 20\nSilica = 60\n\n"
-    + "[additions]\nWollastonite = 150%\nCopper oxide = 0%\n\n"
-    + "[base]\nWhiting = 30\nDolomite = 10\n"
-  expect_run("--places 5", recipe, CommandResult { stdout })
+  additions = "[additions]\nWollastonite = 150%\nCopper oxide = 0%\n\n"
+  (start, rest) = ("Whiting = 20\nSilica = 60\n", "Whiting = 30\nDolomite = 10\n")
+  expect_run("--places 5", "{additions}[base]\n{start}{rest}", CommandResult { stdout })
+  expect_run(
+    "--places 5",
+    "[base]\n{start}\n{additions}[base]\n{rest}",
+    refusal("recipe.glaze: line 9: there's already a [base] at line 1"),
+  )
 }
 
 test "a percentage's moles come from its exact weight, and not the heading's" with scenarios {

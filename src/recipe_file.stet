@@ -20,6 +20,9 @@ pub FileMistake is Shown {
   fn text(self) -> Text { "{@file}: {@mistake}" }
 }
 
+// Where a [base] title is. A file may be named twice, so its name alone doesn't tell it apart.
+type BaseTitle { file_index: Int, file_name: Str, line: Int }
+
 // Fails with the line of a mistake. Names in the recipe aren't looked up until it's converted.
 pub fn parse(text: Str) -> RecipeFile fails Mistake {
   claim never panics
@@ -50,32 +53,25 @@ pub fn parse_all(files: [NamedText]) -> RecipeFile fails FileMistake {
     }
   }
 
-  claim if succeeds { files.count(file => has_base(sections_of(file))) <= 1 }
-  claim if succeeds {
-    every file in files {
-      if has_base(sections_of(file)) {
-        gives_portions(entries_under("base", sections_of(file)), result.recipe.base)
-      }
-    }
-  }
-
   catalog = Catalog { oxides: Map(), ingredients: Map() }
   var whole = RecipeFile { catalog, recipe: Recipe { base: [] } }
-  var file_with_base: Str? = none
+  var first_base: BaseTitle? = none
   for index, file in files {
     invariant every done in files[..index] { sections.split(done.text) returns _ }
     invariant gives_all(all_sections(files[..index]), whole)
-    invariant files[..index].count(done => has_base(sections_of(done)))
-      == if file_with_base is none { 0 } else { 1 }
+    invariant base_count(all_sections(files[..index])) == if first_base is none { 0 } else { 1 }
 
     {
       found = sections.split(file.text)
       for at, section in found {
         invariant gives_all(all_sections(files[..index]) + found[..at], whole)
-        invariant file_with_base is none or not has_base(found[..at])
+        invariant base_count(all_sections(files[..index])) + base_count(found[..at])
+          == if first_base is none { 0 } else { 1 }
 
-        if section.title == "base" and file_with_base is some(other) {
-          fail second_base(section.line, other)
+        if section.title == "base" {
+          title = BaseTitle { file_index: index, file_name: file.name, line: section.line }
+          if first_base is some(first) { fail second_base(title, first) }
+          first_base = title
         }
 
         whole.add(section)
@@ -83,14 +79,12 @@ pub fn parse_all(files: [NamedText]) -> RecipeFile fails FileMistake {
         prove all_sections(files[..index]) + found[..at] + [section]
           == all_sections(files[..index]) + found[..at + 1]
       }
-
-      if found.any(section => section.title == "base") { file_with_base = file.name }
     } catch mistake {
       fail FileMistake { file: file.name, mistake }
     }
   }
 
-  proof base_is_one_files(files)
+  proof base_is_one_section(all_sections(files))
   whole
 }
 
@@ -133,23 +127,14 @@ pub spec fn all_sections(files: [NamedText]) -> [Section] {
 
 pub spec fn base_count(found: [Section]) -> Int { found.count(section => section.title == "base") }
 
-pub spec fn has_base(found: [Section]) -> Bool {
-  any section in found { section.title == "base" }
-}
-
-proof fn base_is_one_files(files: [NamedText]) {
-  require files.count(file => has_base(sections_of(file))) <= 1
-  claim if files.count(file => has_base(sections_of(file))) == 0 {
-    entries_under("base", all_sections(files)) == []
+proof fn base_is_one_section(found: [Section]) {
+  require base_count(found) <= 1
+  claim if base_count(found) == 0 { entries_under("base", found) == [] }
+  claim every section in found {
+    if section.title == "base" { entries_under("base", found) == section.entries }
   }
 
-  claim every file in files {
-    if has_base(sections_of(file)) {
-      entries_under("base", all_sections(files)) == entries_under("base", sections_of(file))
-    }
-  }
-
-  if files.size > 0 { base_is_one_files(files[..files.size - 1]) }
+  if found.size > 0 { base_is_one_section(found[..found.size - 1]) }
 }
 
 // No line of the recipe is lost, repeated, or moved between the base and the additions. The catalog
@@ -386,8 +371,14 @@ fn unknown_title(line: Int) -> Mistake {
   Mistake { line, reason: "expected [oxides], [ingredient NAME], [base] or [additions]" }
 }
 
-fn second_base(line: Int, other_file: Str) -> Mistake {
-  Mistake { line, reason: "only one file may have a [base], and {other_file} already has one" }
+fn second_base(title: BaseTitle, first: BaseTitle) -> Mistake {
+  reason = if title.file_index == first.file_index {
+    "there's already a [base] at line {first.line}"
+  } else {
+    "only one file may have a [base], and {first.file_name} already has one"
+  }
+
+  Mistake { line: title.line, reason }
 }
 
 // A second definition is refused, since either could be the one that was meant.

@@ -4,10 +4,11 @@ fn mistake_in(text: Str) -> Text {
   "no mistake"
 }
 
-test "sections may come in any order, and more than once" {
+test "sections may come in any order, and [oxides] more than once" {
   file = parse("""
     [base]
     Ball clay #4 = 20.5
+    Whiting = 0
     [additions]
     Rutile = 4
     [ingredient  Ball clay #4]
@@ -18,8 +19,6 @@ test "sections may come in any order, and more than once" {
     SiO2 = 60.084 non-flux
     [oxides]
     CaO = 56.077   flux
-    [base]
-    Whiting = 0
     """)
   expect file.catalog.oxides.keys() == ["SiO2", "CaO"]
   expect file.catalog.oxides.values()
@@ -35,7 +34,7 @@ test "sections may come in any order, and more than once" {
   }
 }
 
-test "a second section adds to the first, and a repeated line is kept" {
+test "a second [additions] adds to the first, and a repeated line is kept" {
   recipe = parse("""
     [additions]
     Rutile = 4
@@ -45,13 +44,25 @@ test "a second section adds to the first, and a repeated line is kept" {
     [additions]
     Cobalt = 1
     Rutile = 4
-    [base]
     [additions]
     """).recipe
   silica = Portion { ingredient: "Silica", weight: 30 }
   rutile = Dose { ingredient: "Rutile", quantity: :weight(4) }
   expect recipe.base == [silica, silica]
   expect recipe.additions == [rutile, Dose { ingredient: "Cobalt", quantity: :weight(1) }, rutile]
+}
+
+test "a second [base] in a file is refused at its title, even if either is empty" {
+  first = each("A = 1", "", "[additions]")
+  second = each("B = 1", "", "B = 6O", "[base]")
+  text = "# Clear\n[base]\n{first}\n[{each("base", " base ")}]\n{second}"
+  expect mistake_in(text) == "line 4: there's already a [base] at line 2"
+  expect mistake_among(["[oxides]", text, "[base]"])
+    == "2: line 4: there's already a [base] at line 2"
+}
+
+test "a mistake in the first base comes before the second's title" {
+  expect mistake_in("[base]\nA = -5\n[base]").starts_with("line 2: ")
 }
 
 test "every value is read as it was written" (
@@ -314,7 +325,10 @@ test "a file that's named twice doesn't double its base" {
   file = NamedText { name: "clear", text: "[base]\nA = 1" }
   expect parse_all([file, file]) fails FileMistake {
     file: "clear",
-    mistake: Mistake { line: 1, .. },
+    mistake: Mistake {
+      line: 1,
+      reason: "only one file may have a [base], and clear already has one",
+    },
   }
 }
 
@@ -330,20 +344,24 @@ fn section_text(kind: SectionKind, name: Int) -> Text {
   }
 }
 
-test "a file that's split between sections reads the same, unless its base is split too" (
+test "a file that's split between sections reads the same, unless it has two bases" (
   drawn: List<DrawnSection>,
 ) {
   ending = each("", "\n", "\n# The end")
-  var pieces: List<Text> = [""], with_base = Set<Int>()
+  stops_at_one_base = each(false, true)  // Or few long files would be accepted.
+  var pieces: List<Text> = [""], with_base = List<Int>()
   for name, section in drawn {
+    if section.kind is :base and stops_at_one_base and not with_base.is_empty() { continue }
     if section.starts_a_file { pieces.push("") }
     pieces[pieces.size - 1] += "\n{section_text(section.kind, name)}{ending}"
-    if section.kind is :base { with_base.add(pieces.size) }
+    if section.kind is :base { with_base.push(pieces.size) }
   }
 
   texts = pieces.map(piece => piece[..])
-  if with_base.size > 1 {
-    expect mistake_among(texts).contains("only one file may have a [base]")
+  if with_base is [first, second, ..] {
+    reason = if first == second { "already a [base] at" } else { "only one file may have a [base]" }
+    expect mistake_among(texts).starts_with("{second}: ") and mistake_among(texts).contains(reason)
+    expect mistake_in(pieces.join("")).contains("already a [base] at")
     return
   }
 

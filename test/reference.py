@@ -61,7 +61,7 @@ def as_saved(lines):
     return rng.choice(["", "\ufeff"]) + "".join(line + ending for line in lines)
 
 
-def in_files(glaze):
+def in_files(glaze, base_in_pieces=False):
     """Returns the glaze as one or more files, each a list of lines.
 
     It mixes up the sections, but keeps the order within each kind, since the output follows it.
@@ -76,9 +76,14 @@ def in_files(glaze):
         for line in [f"basis = {ingredient.basis}", f"loss = {ingredient.loss}"]:
             lines.insert(rng.randint(0, len(lines)), line)
         ingredients.append([f"[ingredient {name}]"] + lines)
-    kinds = [in_pieces("[oxides]", oxides), ingredients]
-    for title, portions in [("[base]", glaze.base), ("[additions]", glaze.additions)]:
-        kinds.append(in_pieces(title, [f"{name} = {weight}" for name, weight in portions]))
+    base = [f"{name} = {weight}" for name, weight in glaze.base]
+    additions = [f"{name} = {quantity}" for name, quantity in glaze.additions]
+    kinds = [
+        in_pieces("[oxides]", oxides),
+        ingredients,
+        in_pieces("[base]", base) if base_in_pieces else [["[base]"] + base],
+        in_pieces("[additions]", additions),
+    ]
 
     files = [[]]
     while any(kinds):
@@ -111,18 +116,25 @@ def run_apart(files, places):
         return run_program(["--places", str(places), *names], cwd=folder)
 
 
-def check_apart(files, places, joined):
-    """Two bases are refused. With the base in one file, the files do what they did when joined."""
-    with_base = [position for position, lines in enumerate(files) if "[base]" in lines]
-    if len(with_base) > 1:
-        first, second = with_base[:2]
-        place = f"{second}.glaze: line {files[second].index('[base]') + 1}"
-        reason = f"only one file may have a [base], and {first}.glaze already has one"
-        assert outcome(run_apart(files, places)) == (1, "", f"glaze: {place}: {reason}\n"), files
+def base_titles(lines):
+    return [number for number, line in enumerate(lines, 1) if line == "[base]"]
 
-    start, end = with_base[0], with_base[-1] + 1
-    files = files[:start] + [[line for lines in files[start:end] for line in lines]] + files[end:]
-    assert outcome(run_apart(files, places)) == outcome(joined), str(files)[:2000]
+
+def check_two_bases(files, places):
+    """A second base is refused, whether the files are joined or named one by one."""
+    titles = [(position, line) for position, lines in enumerate(files) for line in base_titles(lines)]
+    if len(titles) < 2:
+        return
+    (first_file, first_line), (file, line) = titles[:2]
+    place = f"{file}.glaze: line {line}" if len(files) > 1 else f"line {line}"
+    reason = f"there's already a [base] at line {first_line}"
+    if file != first_file:
+        reason = f"only one file may have a [base], and {first_file}.glaze already has one"
+    assert outcome(run_apart(files, places)) == (1, "", f"glaze: {place}: {reason}\n"), files
+
+    first_line, line = base_titles([line for lines in files for line in lines])[:2]
+    message = f"glaze: line {line}: there's already a [base] at line {first_line}\n"
+    assert outcome(run_joined(files, places)) == (1, "", message), files
 
 
 def outcome(result):
@@ -221,7 +233,8 @@ def check(glaze, places):
     """Returns "converted", or the kind of refusal."""
     files = in_files(glaze)
     run = run_joined(files, places)
-    check_apart(files, places, run)
+    assert outcome(run_apart(files, places)) == outcome(run), str(files)[:2000]
+    check_two_bases(in_files(glaze, base_in_pieces=True), places)
     context = f"{str(files)[:2000]}\n{run.stdout[:2000]}\n{run.stderr[:2000]}"
     try:
         expected = expected_lines(glaze, places)

@@ -217,6 +217,11 @@ for _ in range(250):
     outcomes[check_any_swap(glaze, names)] += 1
     glaze = make_glaze(3, 6, 2, 1)
     outcomes[check_any_swap(with_unknown_names(glaze), list(glaze.ingredients))] += 1
+
+# An unknown name is seldom left for the additions or the list alone, unless the base is one line.
+for _ in range(400):
+    glaze = make_glaze(3, 6, 1, 1)
+    outcomes[check_any_swap(with_unknown_names(glaze), list(glaze.ingredients))] += 1
 assert len(outcomes) == 15 and outcomes["tied"] >= 50, f"an outcome is hardly tried: {outcomes}"
 
 
