@@ -594,3 +594,38 @@ test "a swap that's saved at the end of its own recipe isn't blended with it" wi
     expect run_command("", input: recipe + shelf) == refusal(reason)
   })
 }
+
+// The materials don't give a molar mass for ZnO.
+const zinc = "[ingredient Zinc oxide]\nbasis = raw\nloss = 0\nZnO = 100\n"
+const lost_title = "{clear}\n{zinc}\n# additions\nCopper oxide = 4\n"
+
+const lost_title_reason =
+  `"Zinc oxide" lists the ingredient "Copper oxide" as an oxide, so a title may be missing`
+
+test "an addition under a lost title is refused, and not ignored" with scenarios {
+  expect_run(each("", to_wollastonite), lost_title, refusal(lost_title_reason))
+}
+
+test "a lost title comes after the recipe's other refusals, and before a swap's" with scenarios {
+  options = each("--without Talc", "--without Whiting", "--with Flint", "--with 'Zinc oxide'")
+  expect_run(options, lost_title, refusal(lost_title_reason))
+  expect_run(options, "{lost_title}[additions]\nRutile = 1", refusal(`unknown ingredient "Rutile"`))
+}
+
+test "an oxide may share an ingredient's name, and an unused one may be unknown" with scenarios {
+  stdout = """
+    Unity formula, in moles
+      CaO   1.000  flux
+      SiO2  2.000
+
+    Addition: CuO (weight 4), in moles per mole of base flux
+      CuO  0.100  flux
+
+    Addition: Magnesite (weight 8), in moles per mole of base flux
+      MgO  0.200  flux
+
+    """
+  recipe = "[additions]\nCuO = 4\n\n{clear}\n{zinc}\n"
+    + "[ingredient CuO]\nbasis = raw\nloss = 0\nCuO = 100\n\n[additions]\nMagnesite = 8\n"
+  expect_run("", recipe, CommandResult { stdout })
+}
