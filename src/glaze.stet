@@ -61,6 +61,9 @@ pub fn convert(catalog: Catalog, recipe: Recipe) -> Conversion fails Refusal {
     }
   }
 
+  // No line that names an ingredient is passed over inside an analysis, used or not.
+  claim if succeeds { not has_stray_line(catalog) }
+
   claim if succeeds { result.formula == unity_formula(catalog, recipe.base) }
   claim if succeeds { result.additions.size == recipe.additions.size }
   claim if succeeds {
@@ -188,6 +191,7 @@ pub fn unity_formula(catalog: Catalog, base: [Portion]) -> List<Amount> fails Re
     fails refusal and names_an_unknown(refusal, catalog, base)
   }
 
+  claim if succeeds { not has_stray_line(catalog) }
   claim if succeeds { fluxes_total_one(result) }
   claim if succeeds { is_in_proportion(catalog, base, result) }
 
@@ -217,6 +221,18 @@ pub spec fn names_an_unknown(refusal: Refusal, catalog: Catalog, portions: [Port
       and not catalog.oxides.has(oxide)
     :no_flux => false
   }
+}
+
+// Some analysis lists an ingredient that isn't an oxide. That's where a line of a recipe ends up,
+// if the title above it is lost.
+pub spec fn has_stray_line(catalog: Catalog) -> Bool {
+  any entry in catalog.ingredients.entry_list() {
+    any name in entry.value.percentages.keys() { is_only_an_ingredient(catalog, name) }
+  }
+}
+
+pub spec fn is_only_an_ingredient(catalog: Catalog, name: Str) -> Bool {
+  catalog.ingredients.has(name) and not catalog.oxides.has(name)
 }
 
 pub spec fn is_used(ingredient: Str, portions: [Portion]) -> Bool {

@@ -54,6 +54,7 @@ pub SwapRefusal is Shown {
 // additions keep their weights, which a percentage wouldn't if it were just copied.
 pub fn apply(catalog: Catalog, recipe: Recipe, swap: Swap, places: Places) -> Reworked
     fails Refusal | SwapRefusal {
+  claim if succeeds { not glaze.has_stray_line(catalog) }
   claim if succeeds { keeps_additions(recipe, result.recipe) }
   claim if succeeds {
     choices(recipe.base, swap) returns listed
