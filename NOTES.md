@@ -39,15 +39,19 @@ None.
 - An oxide, an ingredient or a line of an analysis that's defined twice is refused at the later
   definition, in the same file or another.
 - With several files, the earliest that has a mistake is reported. One that can't be read or isn't
-  UTF-8 comes before any mistake. An unknown name or a lack of flux comes after, with no file or line.
+  UTF-8 comes before any mistake. An unknown name, a lack of flux or a lost title comes after, with no
+  file or line.
 - A file that isn't UTF-8 is named only if there are two or more files.
 - An unknown ingredient is refused even if its weight is 0, or it's an addition. A stain with no
   published analysis can be declared as an ingredient with no oxides.
 - An analysis that doesn't total 100% is used as given, and never rescaled or refused. More than two
   points off, it gets a warning.
-- An oxide with no molar mass is refused only if the recipe uses an ingredient that lists it.
+- An oxide with no molar mass is refused as unknown if the recipe uses an ingredient that lists it,
+  even if it's an ingredient's name. Otherwise it's refused only if it is one, as a lost title. That
+  holds even if it's the analysis's own name, or its percentage is 0.
 - Only one reason is given. An unknown name in the base comes before a lack of flux, since that
-  ingredient may be the flux. Both come before an unknown name in the additions.
+  ingredient may be the flux. Both come before an unknown name in the additions, and that before the
+  first line under a lost title.
 - A table lists the fluxes first, and otherwise keeps the order of `[oxides]`. It leaves out an oxide
   only if there's none at all, so a trace shows as 0.000.
 - A percentage's weight has no limit in the tables, and nor has the base's total. One that's below

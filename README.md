@@ -68,6 +68,12 @@ isn't UTF-8, and 3 if the output was lost. The reason goes to standard error.
   A comment needs no space, though, so `#OM4 = 20` is skipped without a warning.
 - Sections may come in any order, and `[additions]` and `[oxides]` may be repeated. A second `[base]`
   is refused, even if either is empty: `glaze: line 8: there's already a [base] at line 1`.
+- If a title is lost, as by typing `# additions`, its lines go into the section above. So any analysis,
+  used or not, is refused if it lists an ingredient's name that has no molar mass:
+  `glaze: "Magnesite" lists the ingredient "Copper oxide" as an oxide, so a title may be missing`.
+- Other unknown oxides are accepted in an ingredient that the recipe doesn't use, so **a misspelt name
+  there goes unnoticed,** whether it's an oxide's or that of an addition under a lost title. Nor is a
+  lost title noticed if the section above is the base, or if the addition is named as an oxide is.
 - If you join files with `cat` or `>>`, end the first with a line break. Otherwise a comment on its
   last line hides the next one's title, and the lines below that go into the section above.
 
@@ -180,11 +186,12 @@ Proved of converting, for every catalog and recipe:
 - Additions never shift the base's formula.
 - A percentage weighs exactly that share of the base's total, and gives just the same moles as that
   weight. Multiplying every base weight by the same number never changes those moles.
-- Once it's been read, a recipe is refused if its base leaves no flux, or if it uses an ingredient or
-  an oxide that isn't in the catalog, and never otherwise.
+- Once it's been read, a recipe is refused if its base leaves no flux, if it uses an ingredient or an
+  oxide that isn't in the catalog, or if any analysis lists an ingredient's name that has no molar
+  mass. It's never refused otherwise.
 - The reason is true. A name that it calls unknown is used by the recipe and missing from the catalog.
   It blames a lack of flux only if the whole base is known, and an addition only if nothing is wrong
-  with the base.
+  with the base. It blames a lost title only if nothing else is wrong, and names such a line.
 - A `Fraction`'s `to_fixed` writes its exact value, rounded once, with a half going up. Its `equals`
   says whether two values are exactly the same.
 - `doubts.find` gives one warning, with the true total, for each ingredient of the recipe whose
@@ -229,7 +236,8 @@ Only tested:
 - That well-formed files are accepted, and the file, line and reason given for those that aren't.
 - That splitting an accepted file between its sections changes no table or warning.
 - That a recipe can list any ingredient that's accepted.
-- Which unknown name is given, if the base has several or the additions do.
+- Which unknown name is given, if the base has several or the additions do, and which line under a
+  lost title.
 - In reworking:
   - the list's order, and which of several equally close mixes is taken
   - which swaps are refused and why, and which analyses get a warning

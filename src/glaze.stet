@@ -30,6 +30,7 @@ pub type Refusal =
   | unknown_ingredient(ingredient: Text)
   | unknown_oxide(ingredient: Text, oxide: Text)
   | no_flux
+  | stray_line(ingredient: Text, listed: Text)
 
 pub Refusal is Shown {
   fn text(self) -> Text {
@@ -38,6 +39,8 @@ pub Refusal is Shown {
       :unknown_oxide(ingredient, oxide) =>
         "\"{ingredient}\" lists the oxide \"{oxide}\", which has no molar mass"
       :no_flux => "the base recipe has no flux, so it can't be scaled to one mole of flux"
+      :stray_line(ingredient, listed) =>
+        "\"{ingredient}\" lists the ingredient \"{listed}\" as an oxide, so a title may be missing"
     }
   }
 }
@@ -48,21 +51,22 @@ pub fn convert(catalog: Catalog, recipe: Recipe) -> Conversion fails Refusal {
   claim succeeds
     == (is_known(catalog, recipe.base)
       and has_flux(catalog, recipe.base)
-      and is_known(catalog, samples(recipe.additions)))
+      and is_known(catalog, samples(recipe.additions))
+      and not has_stray_line(catalog))
 
-  // The reason is a true one, and an addition is blamed only if nothing is wrong with the base.
+  // The reason is a true one. An addition is blamed only if nothing is wrong with the base, and a
+  // stray line only if nothing is wrong with either.
   claim if fails refusal {
     if not is_known(catalog, recipe.base) {
       names_an_unknown(refusal, catalog, recipe.base)
     } else if not has_flux(catalog, recipe.base) {
       refusal is :no_flux
-    } else {
+    } else if not is_known(catalog, samples(recipe.additions)) {
       names_an_unknown(refusal, catalog, samples(recipe.additions))
+    } else {
+      names_a_stray_line(refusal, catalog)
     }
   }
-
-  // No line that names an ingredient is passed over inside an analysis, used or not.
-  claim if succeeds { not has_stray_line(catalog) }
 
   claim if succeeds { result.formula == unity_formula(catalog, recipe.base) }
   claim if succeeds { result.additions.size == recipe.additions.size }
@@ -75,8 +79,9 @@ pub fn convert(catalog: Catalog, recipe: Recipe) -> Conversion fails Refusal {
     }
   }
 
-  formula = unity_formula(catalog, recipe.base)
+  formula = base_formula(catalog, recipe.base)
   check_known(catalog, recipe.additions.map(dose => dose.sample()))
+  check_analyses(catalog)
   flux = formula[0].moles.denominator  // Every amount is a fraction of the base's flux.
   base_total = doses.weigh(recipe.base)
   additions = recipe.additions.map(dose => {
@@ -185,16 +190,27 @@ pub spec fn has_same_moles(one: [Amount], other: [Amount]) -> Bool {
 // Returns an amount for each oxide in the catalog, in its order, even if there's none of it.
 pub fn unity_formula(catalog: Catalog, base: [Portion]) -> List<Amount> fails Refusal {
   claim never panics except ["deep recursion"]
-  claim succeeds == (is_known(catalog, base) and has_flux(catalog, base))
+  claim succeeds
+    == (is_known(catalog, base) and has_flux(catalog, base) and not has_stray_line(catalog))
   claim if is_known(catalog, base) and not has_flux(catalog, base) { fails Refusal.no_flux }
   claim if not is_known(catalog, base) {
     fails refusal and names_an_unknown(refusal, catalog, base)
   }
 
-  claim if succeeds { not has_stray_line(catalog) }
+  claim if is_known(catalog, base) and has_flux(catalog, base) and has_stray_line(catalog) {
+    fails refusal and names_a_stray_line(refusal, catalog)
+  }
+
   claim if succeeds { fluxes_total_one(result) }
   claim if succeeds { is_in_proportion(catalog, base, result) }
 
+  formula = base_formula(catalog, base)
+  check_analyses(catalog)
+  formula
+}
+
+// Leaves stray lines to the caller, since `convert` has to refuse an unknown addition first.
+fn base_formula(catalog: Catalog, base: [Portion]) -> List<Amount> {
   check_known(catalog, base)
   oxides = catalog.oxides.entry_list()
   moles = moles_in(catalog, base, oxides, moles_per_weight(oxides))
@@ -219,7 +235,7 @@ pub spec fn names_an_unknown(refusal: Refusal, catalog: Catalog, portions: [Port
       and catalog.ingredients.get(name) is some(ingredient)
       and ingredient.percentages.has(oxide)
       and not catalog.oxides.has(oxide)
-    :no_flux => false
+    :no_flux | :stray_line(_, _) => false
   }
 }
 
@@ -229,6 +245,13 @@ pub spec fn has_stray_line(catalog: Catalog) -> Bool {
   any entry in catalog.ingredients.entry_list() {
     any name in entry.value.percentages.keys() { is_only_an_ingredient(catalog, name) }
   }
+}
+
+pub spec fn names_a_stray_line(refusal: Refusal, catalog: Catalog) -> Bool {
+  refusal is :stray_line(name, listed)
+    and catalog.ingredients.get(name) is some(ingredient)
+    and ingredient.percentages.has(listed)
+    and is_only_an_ingredient(catalog, listed)
 }
 
 pub spec fn is_only_an_ingredient(catalog: Catalog, name: Str) -> Bool {
@@ -309,6 +332,20 @@ internal fn check_known(catalog: Catalog, portions: [Portion]) {
       else fail Refusal.unknown_ingredient(portion.ingredient)
     for oxide, _ in ingredient.percentages {
       if not catalog.oxides.has(oxide) { fail Refusal.unknown_oxide(portion.ingredient, oxide) }
+    }
+  }
+}
+
+// Refuses the first stray line in the catalog, whether or not a recipe uses that analysis.
+internal fn check_analyses(catalog: Catalog) {
+  claim fails == has_stray_line(catalog)
+  claim if fails refusal { names_a_stray_line(refusal, catalog) }
+
+  for name, ingredient in catalog.ingredients {
+    for listed, _ in ingredient.percentages {
+      if catalog.ingredients.has(listed) and not catalog.oxides.has(listed) {
+        fail Refusal.stray_line(name, listed)
+      }
     }
   }
 }

@@ -114,6 +114,41 @@ test "what's wrong with the base is the reason given, whatever is wrong with the
   expect convert(studio(), Recipe { base: portions([("silica", 1)]), additions }) fails :no_flux
 }
 
+// Adds two analyses that list other ingredients as oxides.
+fn studio_with_stray_lines() -> Catalog {
+  var catalog = studio()
+  catalog.ingredients["zinc"] = ingredient(:raw, 0, [("ZnO", 100), ("tin", 0), ("gum", 1)])
+  catalog.ingredients["tin"] = ingredient(:raw, 0, [("silica", 4)])
+  catalog
+}
+
+test "the first stray line is refused, even if it's 0 or its ingredient comes later" {
+  catalog = studio_with_stray_lines()
+  base = portions([("whiting", 1)])
+  expect convert(catalog, Recipe { base }) fails :stray_line("zinc", "tin")
+  expect unity_formula(catalog, base) fails :stray_line("zinc", "tin")
+}
+
+test "an analysis that lists its own name needs a molar mass for it, even if it's unused" {
+  var catalog = studio()
+  base = portions([("whiting", 1)])
+  catalog.ingredients["ZnO"] = ingredient(:raw, 0, [("ZnO", 100)])
+  expect unity_formula(catalog, base) fails :stray_line("ZnO", "ZnO")
+  catalog.oxides["ZnO"] = Oxide { molar_mass: 81, is_flux: true }
+  expect unity_formula(catalog, base) succeeds
+}
+
+test "a stray line is the reason given only if the recipe has nothing else wrong" {
+  catalog = studio_with_stray_lines()
+  expect convert(catalog, Recipe { base: portions([("silica", 1)]) }) fails :no_flux
+  expect convert(catalog, Recipe { base: portions([("tin", 1)]) }) fails :unknown_oxide(
+    "tin",
+    "silica",
+  )
+  recipe = Recipe { base: portions([("whiting", 1)]), additions: by_weight([("tin", 1)]) }
+  expect convert(catalog, recipe) fails :unknown_oxide("tin", "silica")
+}
+
 table Stock     | label: Str {
   whiting       | "whiting"
   fired_whiting | "whiting, as fired"

@@ -143,6 +143,7 @@ pub fn exact_weights(catalog: Catalog, base: [Portion], names: [Text]) -> List<F
   claim succeeds
     == (is_known(catalog, base)
       and goal.flux > 0
+      and not glaze.has_stray_line(catalog)
       and (every name in names { is_known(catalog, [Portion { ingredient: name, weight: 1 }]) })
       and names.size <= 16
       and any supply in supplies { supply.flux > 0 })
@@ -156,6 +157,7 @@ pub fn exact_weights(catalog: Catalog, base: [Portion], names: [Text]) -> List<F
   glaze.check_known(catalog, base)
   target = yield_of(catalog, base)
   if target.flux.is_zero() { fail Refusal.no_flux }
+  glaze.check_analyses(catalog)
   samples = one_of_each(names)
   glaze.check_known(catalog, samples)
   if names.size > max_listed { fail SwapRefusal.too_many(names.size) }

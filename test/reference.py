@@ -49,6 +49,18 @@ def with_unknown_names(glaze):
     return glaze._replace(oxides=some_of(glaze.oxides), ingredients=some_of(glaze.ingredients))
 
 
+def with_stray_lines(glaze):
+    """Returns the glaze with some ingredients' names among the oxides of its analyses."""
+    names = list(glaze.ingredients)
+    ingredients = dict(glaze.ingredients)
+    for name in rng.choices(names, k=rng.randint(1, 2)):
+        strays = {listed: number(100) for listed in rng.choices(names, k=rng.randint(1, 2))}
+        percentages = ingredients[name].percentages | strays
+        ingredients[name] = ingredients[name]._replace(percentages=percentages)
+    also_an_oxide = {rng.choice(names): Oxide("80", True)}
+    return glaze._replace(oxides=glaze.oxides | also_an_oxide, ingredients=ingredients)
+
+
 def in_pieces(title, lines):
     """Returns the lines as one to three sections with the same title."""
     cuts = sorted(rng.randint(0, len(lines)) for _ in range(rng.randint(0, 2)))
@@ -194,6 +206,11 @@ def expected_lines(glaze, places):
         message = "the base recipe has no flux, so it can't be scaled to one mole of flux"
         raise Refusal("no flux", message)
     check_names(glaze, glaze.additions, "additions")
+    for name, ingredient in glaze.ingredients.items():
+        for listed in ingredient.percentages:
+            if listed in glaze.ingredients and listed not in glaze.oxides:
+                message = f'"{name}" lists the ingredient "{listed}" as an oxide'
+                raise Refusal("stray line", f"{message}, so a title may be missing")
 
     def table(totals):
         rows = [
@@ -259,6 +276,9 @@ if __name__ == "__main__":
     # A short base often leaves an unknown name for the additions alone.
     outcomes = Counter(check(with_unknown_names(make_glaze(4, 5, 2, 3)), 3) for _ in range(900))
     assert len(outcomes) == 6 and min(outcomes.values()) >= 5, f"an outcome is hardly tried: {outcomes}"
+
+    outcomes = Counter(check(with_stray_lines(make_glaze(4, 5, 2, 1)), 3) for _ in range(200))
+    assert len(outcomes) == 5 and outcomes["stray line"] >= 20, f"an outcome is hardly tried: {outcomes}"
 
     # Far more than any studio has.
     assert check(make_glaze(200, 5000, 20_000, 200), 18) == "converted"
