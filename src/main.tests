@@ -629,3 +629,40 @@ test "an oxide may share an ingredient's name, and an unused one may be unknown"
     + "[ingredient CuO]\nbasis = raw\nloss = 0\nCuO = 100\n\n[additions]\nMagnesite = 8\n"
   expect_run("", recipe, CommandResult { stdout })
 }
+
+const gum = "[ingredient CMC gum]\nbasis = raw\nloss = 100\n"
+
+test "an ingredient that a swap drops gets a warning" with scenarios {
+  stdout = """
+    [base]
+    Silica = 30.029
+    Wollastonite = 59.154
+
+    # Unity formula, in moles: old, new, change
+    #   CaO   1.000  1.000  +0.000  flux
+    #   SiO2  2.000  2.000  +0.000
+
+    """
+  stderr = "glaze: warning: \"CMC gum\" is no longer in the base\n"
+  expect_run(to_wollastonite, "{clear}CMC gum = 1\n{gum}", CommandResult { stdout, stderr })
+}
+
+test "each dropped ingredient is named once, in order, unless it weighed 0" with scenarios {
+  stdout = """
+    [base]
+    Wollastonite = 59.154
+
+    # Unity formula, in moles: old, new, change
+    #   CaO   1.000  1.000  +0.000  flux
+    #   SiO2  0.500  0.999  +0.499
+
+    """
+  stderr = """
+    glaze: warning: "CMC gum" is no longer in the base
+    glaze: warning: "Silica" is no longer in the base
+    glaze: warning: SiO2 changes by +0.499
+
+    """
+  recipe = "[base]\nCMC gum = 0.5\nWhiting = 50\nSilica = 15\nTalc = 0\nCMC gum = 0.5\n{gum}"
+  expect_run(to_wollastonite, recipe, CommandResult { stdout, stderr })
+}
