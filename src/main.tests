@@ -666,3 +666,52 @@ test "each dropped ingredient is named once, in order, unless it weighed 0" with
   recipe = "[base]\nCMC gum = 0.5\nWhiting = 50\nSilica = 15\nTalc = 0\nCMC gum = 0.5\n{gum}"
   expect_run(to_wollastonite, recipe, CommandResult { stdout, stderr })
 }
+
+table Stock    | label: Str {
+  whiting      | "Whiting"
+  silica       | "Silica"
+  wollastonite | "Wollastonite"
+  dolomite     | "Dolomite"
+  talc         | "Talc"
+  gum          | "CMC gum"
+}
+
+// A trace rounds to 0.
+table Scoop | weight: Str {
+  empty     | "0"
+  trace     | "0.0001"
+  small     | "1"
+  large     | "50"
+}
+
+type BaseLines = List<(Stock, Scoop)> where it.size <= 8
+type Stocks = List<Stock> where it.size <= 3
+
+test "whatever was weighed stays in the base, unless it's left out or warned of" (
+  lines: BaseLines,
+  leave_out: Stocks,
+  bring_in: Stocks,
+) with scenarios {
+  var recipe = "[base]\n", options = "--with Magnesite"
+  for (stock, scoop) in lines { recipe += "{stock.label} = {scoop.weight}\n" }
+  for stock in Stock.all {
+    if bring_in.has(stock) {
+      options += " --with '{stock.label}'"
+    } else if leave_out.has(stock) and lines.any(line => line.0 == stock) {
+      options += " --without '{stock.label}'"
+    }
+  }
+
+  with_tool(() => {
+    // The magnesite gives every base and every list a flux.
+    result = run_command(options, input: "{recipe}Magnesite = 10\n{shelf}{gum}")
+    expect result.exit_code == 0
+    for stock in Stock.all {
+      was_weighed = lines.any(line => line.0 == stock and line.1 != :empty)
+      is_left_out = options.contains("--without '{stock.label}'")
+      is_printed = result.stdout.contains("\n{stock.label} = ")
+      warnings = result.stderr.count("warning: \"{stock.label}\" is no longer in the base\n")
+      expect warnings == if was_weighed and not is_left_out and not is_printed { 1 } else { 0 }
+    }
+  })
+}
