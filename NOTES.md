@@ -23,6 +23,7 @@ None.
 13. A percentage gives just the same moles as the exact weight that it stands for.
 14. Multiplying every base weight by the same number never changes the moles in a percentage's table.
 15. A swap never uses an ingredient that I neither weighed into the base nor named with `--with`.
+16. No ingredient that I weighed leaves my base unless I asked, or am warned.
 
 ## Other rules that a user would notice
 - Names have to match exactly, including their case and the kind of space inside them.
@@ -69,7 +70,8 @@ None.
 - The table has each oxide that's in either formula. A change that shows as zero has a `+`. A warning
   goes by the exact change, and shows it as the table does.
 - The warnings about analyses come first, in the catalog's order, once for each ingredient that's in
-  the old recipe or on the list. A refusal comes with no warnings.
+  the old recipe or on the list. Then come those about dropped ingredients, in the list's order, and
+  last those about oxides. A refusal comes with no warnings.
 - Only one reason is given, the first of these: whatever is refused without the options; the first
   `--without` name that isn't in the base or is also a `--with` name; an unknown ingredient or oxide
   on the list, even if it wouldn't be chosen; more than 16 ingredients on the list; no flux on the

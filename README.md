@@ -128,6 +128,9 @@ you like. Either one makes the command print a reworked recipe in place of its t
 **This matches chemistry alone, so the glaze still needs a test firing.** Other ingredients can melt,
 settle or give off gas differently, even when the formula is the same.
 
+**List colorants, gums and suspenders under `[additions]`,** where a swap leaves them alone. Nothing
+tells a colorant from a flux, so in the base its weight may change, and a gum is dropped.
+
 - The output is a recipe file. Save it by itself, and name it with your materials file. It has all of
   your additions, so leave out any file that gave those.
 - The list to choose from is the base's ingredients, less the `--without` ones, and then the `--with`
@@ -145,8 +148,9 @@ settle or give off gas differently, even when the formula is the same.
   file can't give that either, the swap is refused, and you can give the addition as a weight.
 - Each weight is rounded once, to `--places` digits but 9 at most, and left out if it's then 0. "New"
   is the formula of the weights as printed.
-- An oxide that changes by more than 0.05 gets a warning, such as
-  `glaze: warning: SiO2 changes by +0.499`, and the exit code is still 0.
+- An ingredient that you weighed and didn't leave out gets a warning if the new base lacks it, such
+  as `glaze: warning: "CMC gum" is no longer in the base`. So does an oxide that changes by more than
+  0.05, as in `glaze: warning: SiO2 changes by +0.499`. The exit code is still 0.
 - It's refused if a `--without` name isn't in the base or is also a `--with` name, if the list has an
   unknown name or is too long, if the list or the rounded base has no flux, or if a weight is too
   large for a recipe file.
@@ -168,7 +172,7 @@ imports to those. None of these modules reads or writes anything itself.
 | recipe_file.stet | `parse(text)`, which returns a catalog and a recipe. `parse_all(files)` does that for a list of `NamedText { name, text }`, or fails with a `FileMistake { file, mistake }` |
 | sections.stet | `Mistake`, the line and the reason that `parse` fails with |
 | doubts.stet | `find(catalog, recipe)`, which returns the warnings |
-| rework.stet | `apply(catalog, recipe, Swap { leave_out, bring_in }, places)`, which returns the new recipe, the changes and the doubts, or fails with a `Refusal` or a `SwapRefusal`. `choices(base, swap)` returns the list, and `exact_weights(catalog, base, names)` its weights before rounding |
+| rework.stet | `apply(catalog, recipe, Swap { leave_out, bring_in }, places)`, which returns the new recipe, the changes, the doubts and the names that were `dropped`, or fails with a `Refusal` or a `SwapRefusal`. `choices(base, swap)` returns the list, and `exact_weights(catalog, base, names)` its weights before rounding |
 | changes.stet | `Change`, an oxide's moles `before` and `after`, with `size()`, `is_large()` and `to_fixed(places)` |
 | report.stet | `render(conversion, places)`, which returns the tables. `render_reworked(reworked, places)` returns a recipe file, or fails with `Unwritable` if a catalog that you built by hand has a name that no file could give |
 
@@ -212,6 +216,8 @@ Proved of every recipe that's reworked:
 - The list to choose from has the base's ingredients that weigh more than 0 and aren't left out,
   those that are brought in, and no others.
 - The new base has no ingredient that was neither weighed into the old one nor brought in.
+- An ingredient is among the `dropped` just when it was weighed into the old base, wasn't left out,
+  and is missing from the new one.
 - Before rounding, the new base brings the same moles of flux as the old. Rounding can change that,
   and so the additions' strength, with no warning. Use enough `--places` for the size of your weights.
 - Each new weight is rounded once, half up. The new base has all that aren't then 0, in the list's
@@ -241,6 +247,7 @@ Only tested:
 - In reworking:
   - the list's order, and which of several equally close mixes is taken
   - which swaps are refused and why, and which analyses get a warning
+  - that each dropped ingredient gets one warning, in the list's order
   - whether a percentage is written as a weight
   - the size and sign that are shown for a change, by its `size` and `to_fixed`
   - that the printed recipe gives the new formula when it's named with a materials file.

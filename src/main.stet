@@ -71,6 +71,7 @@ fn print_reworked(file: RecipeFile, swap: Swap, places: Places) {
 
   text = report.render_reworked(reworked, places) catch e { fail Failure.refused("{e}") }
   for doubt in reworked.doubts { warn("{doubt}") }
+  for name in reworked.dropped { warn("\"{name}\" is no longer in the base") }
   for change in reworked.changes {
     if change.is_large() { warn("{change.oxide} changes by {change.to_fixed(places)}") }
   }

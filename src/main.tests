@@ -338,7 +338,11 @@ test "a formula that can't be kept gets the closest mix, and a warning" with sce
     #   SiO2  0.500  0.999  +0.499
 
     """
-  stderr = "glaze: warning: SiO2 changes by +0.499\n"
+  stderr = """
+    glaze: warning: "Silica" is no longer in the base
+    glaze: warning: SiO2 changes by +0.499
+
+    """
   recipe = "[base]\nWhiting = 50\nSilica = 15\n"
   expect_run(to_wollastonite, recipe, CommandResult { stdout, stderr })
 }
@@ -399,12 +403,14 @@ test "a refused swap prints its reason, and no recipe" with scenarios {
   expect_run(options, copper, refusal(reason))
 }
 
-test "warnings about analyses come before those about changes" with scenarios {
-  recipe = "[base]\nWhiting = 50\nSilica = 60\n[ingredient Sand]\nbasis = raw\nloss = 0\nSiO2 = 0"
+test "warnings about analyses come first, and those about changes last" with scenarios {
+  recipe = "{clear}CMC gum = 1\n{gum}[ingredient Sand]\nbasis = raw\nloss = 0\nSiO2 = 0"
   with_tool(() => {
     expect run_command("--without Silica --with Sand", input: shelf + recipe).stderr
       == `glaze: warning: the raw percentages and loss of "Sand" total 0%,`
-        + " so check them and its basis\nglaze: warning: SiO2 changes by -2.000\n"
+        + " so check them and its basis\n"
+        + "glaze: warning: \"CMC gum\" is no longer in the base\n"
+        + "glaze: warning: SiO2 changes by -2.000\n"
   })
 }
 

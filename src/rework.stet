@@ -20,7 +20,8 @@ pub data Swap { leave_out: List<Text> = [], bring_in: List<Text> = [] }
 pub data Reworked {
   recipe: Recipe,
   changes: List<Change>,  // From the old formula to that of the weights in `recipe`.
-  doubts: List<Doubt>,    // About the ingredients of the old recipe, and all that could be chosen.
+  doubts: List<Doubt>,  // About the ingredients of the old recipe, and all that could be chosen.
+  dropped: List<Text> = [],  // What was weighed and not left out, yet isn't in the new base.
 }
 
 // Why a swap is refused, though the recipe is sound and every name is known.
@@ -69,6 +70,16 @@ pub fn apply(catalog: Catalog, recipe: Recipe, swap: Swap, places: Places) -> Re
     }
   }
 
+  // Whatever was weighed stays, unless it was left out or is reported. Nothing else is reported.
+  claim if succeeds {
+    every name: Text {
+      result.dropped.has(name)
+        == (is_weighed(name, recipe.base)
+          and not swap.leave_out.has(name)
+          and not is_used(name, result.recipe.base))
+    }
+  }
+
   // "New" is the formula of the rounded weights, and not of the exact ones.
   claim if succeeds {
     glaze.unity_formula(catalog, recipe.base) returns old_formula
@@ -83,6 +94,7 @@ pub fn apply(catalog: Catalog, recipe: Recipe, swap: Swap, places: Places) -> Re
     recipe: Recipe { base, additions: kept_additions(recipe, base) },
     changes: changes.between(before, glaze.unity_formula(catalog, base)),
     doubts: doubts.find(catalog, Recipe { ..recipe, base: recipe.base + one_of_each(names) }),
+    dropped: dropped_names(names, recipe.base, base),
   }
 }
 
@@ -125,6 +137,14 @@ pub fn choices(base: [Portion], swap: Swap) -> List<Text> fails SwapRefusal {
   weighed = weighed_names(base)
   staying = in_base.keys().filter(name => weighed.has(name) and not left_out.has(name))
   Set.of(staying + swap.bring_in).keys()
+}
+
+// Returns the names that were weighed into the old base, and are missing from the new one.
+fn dropped_names(names: [Text], old_base: [Portion], new_base: [Portion]) -> List<Text> {
+  weighed = weighed_names(old_base)
+  names.filter(
+    name => weighed.has(name) and not new_base.any(portion => portion.ingredient == name)
+  )
 }
 
 fn weighed_names(base: [Portion]) -> Set<Text> {

@@ -135,6 +135,14 @@ test "the new formula is that of the rounded weights" {
     == ["CaO 1.00", "SiO2 1.98"]
 }
 
+test "an ingredient is dropped if it leaves nothing, loses a tie or rounds to 0" {
+  recipe = "Gum = 5\n{clear}\nSlurry = 10\nTalc = 0.0004\nDolomite = 0\n[additions]\nGum = 1"
+  expect reworked(recipe, Swap {}).dropped == ["Gum", "Slurry", "Talc"]
+  expect reworked(recipe, Swap {}, 4).dropped == ["Gum", "Slurry"]
+  expect reworked(recipe, swapping(["Talc"], ["Dolomite", "Slurry", "Gum"])).dropped
+    == ["Gum", "Slurry"]
+}
+
 test "additions take no part in the match, and stay just as they were" {
   recipe = "{clear}\n[additions]\nWhiting = 7.123456789\nTalc = 0\nWhiting = 1"
   swap = swapping(["Whiting"], ["Wollastonite", "Talc"])

@@ -130,6 +130,11 @@ def expected_outcome(glaze, names, base, additions, places):
         lines += ["[additions]", *(f"{name} = {quantity}" for name, quantity in additions), ""]
 
     warnings = expected_warnings(glaze._replace(base=glaze.base + [(name, 1) for name in names]))
+    warnings += [
+        f'glaze: warning: "{name}" is no longer in the base'
+        for name in names
+        if name in weighed(glaze) and name not in dict(base)
+    ]
     old, new = formula_of(glaze, glaze.base), formula_of(glaze, base)
     rows = []
     for oxide in sorted(glaze.oxides, key=lambda oxide: not glaze.oxides[oxide].is_flux):
