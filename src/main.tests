@@ -721,3 +721,35 @@ test "whatever was weighed stays in the base, unless it's left out or warned of"
     }
   })
 }
+
+// Each ingredient has 3% of an oxide of its own, and 6% of each earlier ingredient's.
+fn staircase() -> Text {
+  var text = "[base]\nLime = 100\n[ingredient Lime]\nbasis = raw\nloss = 0\nCaO = 100\n"
+  text += "[oxides]\nCaO = 56 flux\n"
+  for i in 0..16 { text += "O{i} = 60.{(i + 1).zero_pad(9)} non-flux\n" }
+  for i in 0..16 {
+    text += "[ingredient F{i}]\nbasis = raw\nloss = {92 - 6 * i}\nCaO = 5\nO{i} = 3\n"
+    for earlier in 0..i { text += "O{earlier} = 6\n" }
+  }
+
+  text
+}
+
+test "a swap of 16 ingredients ends within a test's time, in either order" with scenarios {
+  stdout = """
+    [base]
+    F0 = 2000
+
+    # Unity formula, in moles: old, new, change
+    #   CaO  1.000  1.000  +0.000  flux
+    #   O0   0.000  0.560  +0.560
+
+    """
+  stderr = "glaze: warning: O0 changes by +0.560\n"
+  rising = List.filled_by(16, i => "--with F{i}")
+  options = each(rising.join(" "), rising.reversed().join(" "))
+  with_tool(() => {
+    expect run_command("--without Lime {options}", input: staircase())
+      == CommandResult { stdout, stderr }
+  })
+}
