@@ -154,6 +154,11 @@ tells a colorant from a flux, so in the base its weight may change, and a gum is
 - It's refused if a `--without` name isn't in the base or is also a `--with` name, if the list has an
   unknown name or is too long, if the list or the rounded base has no flux, or if a weight is too
   large for a recipe file.
+- With 16 ingredients over 20 oxides, a swap takes a fraction of a second, in any order. Materials
+  that were tuned to be hard for the search took under 2 seconds, in under 100 steps. **That's
+  measured, and can't be promised for all materials.** The only sure limit is that the search never
+  settles on the same set of ingredients twice, and 16 have 65,536 such sets. More oxides make each
+  step slower, so 16 ingredients over 120 take a second or two.
 
 ## The library
 
@@ -258,7 +263,8 @@ Only tested:
 test/reference.py compares the command's tables, warnings and refusals of a recipe with a separate
 calculation, on generated files of up to 20,000 recipe lines, both piped in and named one by one.
 test/rework.py compares reworked recipes with a search of every subset of the list, reads each one
-back, and times 16 ingredients over 20 oxides.
+back, and times 16 ingredients over 20 oxides. test/speed.py times lists that are built to be hard,
+in several orders.
 
 `doubts.find` panics if an analysis's total overflows, which takes over 90 million oxides.
 
