@@ -1,7 +1,10 @@
 # Notes
 
 ## Open questions
-None.
+- **Should a comment that ends in `[base]` be refused?** If a recipe's last line is a comment with no
+  line break, appending a swap with `>>` gives `# cone 6[base]`. The file then has one base title, and
+  if that section was last, the swap's lines join it, against the aim of rule 9. Here it stays a
+  comment, as `# [base]` does, and README.md warns of it.
 
 ## Rules that must always hold
 1. The fluxes in my unity formula total exactly one mole.
@@ -47,9 +50,9 @@ None.
   published analysis can be declared as an ingredient with no oxides.
 - An analysis that doesn't total 100% is used as given, and never rescaled or refused. More than two
   points off, it gets a warning.
-- An oxide with no molar mass is refused as unknown if the recipe uses an ingredient that lists it,
-  even if it's an ingredient's name. Otherwise it's refused only if it is one, as a lost title. That
-  holds even if it's the analysis's own name, or its percentage is 0.
+- An oxide with no molar mass is refused as unknown if the recipe uses an ingredient that lists it.
+  In an unused ingredient, it's refused only if it's an ingredient's name, as a lost title. That goes
+  for the analysis's own name too, and for a percentage of 0.
 - Only one reason is given. An unknown name in the base comes before a lack of flux, since that
   ingredient may be the flux. Both come before an unknown name in the additions, and that before the
   first line under a lost title.

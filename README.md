@@ -73,7 +73,7 @@ isn't UTF-8, and 3 if the output was lost. The reason goes to standard error.
   `glaze: "Magnesite" lists the ingredient "Copper oxide" as an oxide, so a title may be missing`.
 - Other unknown oxides are accepted in an ingredient that the recipe doesn't use, so **a misspelt name
   there goes unnoticed,** whether it's an oxide's or that of an addition under a lost title. Nor is a
-  lost title noticed if the section above is the base, or if the addition is named as an oxide is.
+  lost title noticed if the section above is the base, or if the addition has an oxide's name.
 - If you join files with `cat` or `>>`, end the first with a line break. Otherwise a comment on its
   last line hides the next one's title, and the lines below that go into the section above.
 
@@ -215,7 +215,8 @@ Proved of reading, for any file or files that are accepted:
   Each ingredient stated its basis and its loss.
 - Each file's sections come from its own text alone, so nothing at the end of one changes how a line
   of the next is read. They count in the order of the files.
-- There's at most one `[base]` title in all the files, and its section gives the whole base.
+- There's at most one `[base]` title in all the files, and its section gives the whole base. A title
+  that's inside a comment doesn't count as one.
 
 Proved of every recipe that's reworked:
 - The list to choose from has the base's ingredients that weigh more than 0 and aren't left out,
