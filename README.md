@@ -62,12 +62,14 @@ isn't UTF-8, and 3 if the output was lost. The reason goes to standard error.
   - `fired`: they're of what's left after firing, and total about 100 by themselves. The loss is
     taken off the weight first.
 - If such a total is more than two points from 100, there's a warning, since the basis may be wrong.
+  The analysis is still used as given, and is never rescaled or refused.
 - A number has at most 9 decimals, and can be up to 9 billion.
 - A comment takes a whole line, and begins with `#`. But `#` and a digit begin a name, as in
   `#6 Tile = 20`, and never a comment. To comment out a line, put `#` and a space before it.
   A comment needs no space, though, so `#OM4 = 20` is skipped without a warning.
-- Sections may come in any order, and `[additions]` and `[oxides]` may be repeated. A second `[base]`
-  is refused, even if either is empty: `glaze: line 8: there's already a [base] at line 1`.
+- Sections may come in any order, and `[additions]` and `[oxides]` may be repeated, to add to the
+  first. A second `[base]` is refused at its title, even if either is empty:
+  `glaze: line 8: there's already a [base] at line 1`.
 - If a title is lost, as by typing `# additions`, its lines go into the section above. So any analysis,
   used or not, is refused if it lists an ingredient's name that has no molar mass:
   `glaze: "Magnesite" lists the ingredient "Copper oxide" as an oxide, so a title may be missing`.
@@ -102,8 +104,8 @@ Keep your oxides and ingredients in one file, and name it with whichever recipe 
 - The files make one catalog and one recipe. Their order sets the order of oxides and additions.
 - Each is read by itself. Its last line and its last section end with it, so every file needs a title
   above its first entry.
-- Only one file may have a `[base]`, and any may have `[additions]`. No oxide or ingredient may
-  be defined in two.
+- Only one file may have a `[base]`, and the refusal of a second names that file. Any may have
+  `[additions]`. No oxide or ingredient may be defined in two.
 - A mistake is given with its file, and its line in that file, as in
   `glaze: clear.glaze: line 5: "Silica" is given twice`.
 
