@@ -3,9 +3,27 @@ import tasks
 import server/scenarios { CommandResult, run_command, start_command, write_file }
 
 const celadon: Str = embed "../examples/celadon.glaze"
+const materials: Str = embed "../examples/materials.glaze"
+const copper: Str = embed "../examples/copper.glaze"
+const clear = "[base]\nWhiting = 50\nSilica = 60\n"
+const green = "[additions]\nCopper oxide = 4\n"
+const to_wollastonite = "--without Whiting --with Wollastonite"
 
-fn with_tool(scene: fn()) {
-  scenarios.run(main, autostart: false, files: [("celadon", celadon)], scene)
+// Runs a scene on a machine that has the command and a potter's files.
+fn with_studio(scene: fn()) {
+  files: List<(Str, [u8])> = [
+    ("celadon.glaze", celadon),
+    ("materials.glaze", materials),
+    ("clear.glaze", clear),
+    ("green.glaze", green),
+  ]
+  scenarios.run(main, autostart: false, files: files, scene)
+}
+
+// Saves a recipe in the studio, and runs the command on it with the studio's materials.
+fn run_recipe(options: Str, recipe: Str) -> CommandResult {
+  write_file("recipe.glaze", recipe)
+  run_command("{options} materials.glaze recipe.glaze")
 }
 
 const celadon_report = """
@@ -23,28 +41,28 @@ const celadon_report = """
   """
 
 test "a recipe is read from a file or from standard input" with scenarios {
-  with_tool(() => {
-    expect run_command("celadon") == CommandResult { stdout: celadon_report }
+  with_studio(() => {
+    expect run_command("celadon.glaze") == CommandResult { stdout: celadon_report }
     expect run_command("", input: celadon) == CommandResult { stdout: celadon_report }
   })
 }
 
 test "two files that each have a byte-order mark can be piped in together" with scenarios {
   input = "\u{feff}" + celadon.replace("[oxides]", "\u{feff}[oxides]")
-  with_tool(() => {
+  with_studio(() => {
     expect run_command("", input: input) == CommandResult { stdout: celadon_report }
   })
 }
 
 test "--places sets the rounding" with scenarios {
-  with_tool(() => {
-    expect run_command("celadon --places 1").stdout.contains("  SiO2   3.9\n")
-    expect run_command("celadon --places 19").exit_code == 2
+  with_studio(() => {
+    expect run_command("celadon.glaze --places 1").stdout.contains("  SiO2   3.9\n")
+    expect run_command("celadon.glaze --places 19").exit_code == 2
   })
 }
 
 test "a doubtful analysis gets a warning, and is used as it was given" with scenarios {
-  with_tool(() => {
+  with_studio(() => {
     result = run_command("", input: celadon.replace("basis = fired", "basis = raw"))
     expect result.exit_code == 0
     expect result.stdout.contains("  Al2O3  0.423\n")
@@ -57,7 +75,7 @@ test "a doubtful analysis gets a warning, and is used as it was given" with scen
 test "each doubtful analysis gets its own warning, even an addition's" with scenarios {
   input = celadon.replace("CaO = 56.03", "CaO = 100").replace("Fe2O3 = 100", "Fe2O3 = 85")
   advice = "so check them and its basis\n"
-  with_tool(() => {
+  with_studio(() => {
     expect run_command("", input: input).stderr
       == `glaze: warning: the raw percentages and loss of "Whiting" total 143.97%, `
         + advice
@@ -72,7 +90,7 @@ fn refusal(reason: Str) -> CommandResult {
 
 test "a refused recipe prints its reason, and no formula" with scenarios {
   no_flux = refusal("the base recipe has no flux, so it can't be scaled to one mole of flux")
-  with_tool(() => {
+  with_studio(() => {
     expect run_command("", input: celadon.replace(" flux", " non-flux")) == no_flux
     expect run_command("", input: "") == no_flux
     expect run_command("", input: celadon.replace("Whiting = ", "Witing = "))
@@ -85,7 +103,7 @@ test "a refused recipe prints its reason, and no formula" with scenarios {
 }
 
 test "#6 Tile kaolin is counted, or refused if it's unknown, but never skipped" with scenarios {
-  with_tool(() => {
+  with_studio(() => {
     expect run_command("", input: celadon.replace("Kaolin", "#6 Tile"))
       == CommandResult { stdout: celadon_report }
     expect run_command("", input: celadon.replace("Kaolin = ", "#6 Tile = "))
@@ -96,7 +114,7 @@ test "#6 Tile kaolin is counted, or refused if it's unknown, but never skipped" 
 test "a slip in the line for #6 Tile is refused, as it is for any other name" with scenarios {
   line = each("#6 Tile 10", "#6 Tile: 10", "#6 Tile\t10", "#6 Tile")
   input = celadon.replace("Kaolin = 10", line).replace("Kaolin", "#6 Tile")
-  with_tool(() => {
+  with_studio(() => {
     expect run_command("", input: input)
       == refusal(`line 7: expected "name = value", or a space after the # if this is a comment`)
   })
@@ -105,7 +123,7 @@ test "a slip in the line for #6 Tile is refused, as it is for any other name" wi
 test "a line that's hidden behind an odd line break is refused, and not lost" with scenarios {
   line_break = each("\r", "\u{b}", "\u{c}", "\u{85}", "\u{2028}", "\u{2029}")
   reason = "has a line break in it that isn't LF or CR LF, so what follows could be missed"
-  with_tool(() => {
+  with_studio(() => {
     expect run_command("", input: celadon.replace("Silica = ", "# Glass{line_break}Silica = "))
       == refusal("line 5: {reason}")
     expect run_command("", input: celadon.replace("[add", "# Color{line_break}[add"))
@@ -115,7 +133,7 @@ test "a line that's hidden behind an odd line break is refused, and not lost" wi
 }
 
 test "a file that can't be read exits with 2" with scenarios {
-  with_tool(() => {
+  with_studio(() => {
     expect run_command("x")
       == CommandResult { exit_code: 2, stderr: "glaze: \"x\": no such file or folder\n" }
     write_file("latin1", [u8(0xe9)])
@@ -141,44 +159,10 @@ test "a damaged file is converted or refused, with no panic or hang" (
 }
 
 test "a reader that goes away ends the tool with 141" with scenarios {
-  with_tool(() => {
-    process = start_command("celadon")
+  with_studio(() => {
+    process = start_command("celadon.glaze")
     process.close_output()
     expect process.wait_for_exit(1m) == 141
-  })
-}
-
-const materials = """
-  [oxides]
-  CaO = 56 flux
-  SiO2 = 60 non-flux
-  CuO = 80 flux
-
-  [ingredient Whiting]
-  basis = raw
-  loss = 44
-  CaO = 56
-
-  [ingredient Silica]
-  basis = raw
-  loss = 0
-  SiO2 = 100
-
-  [ingredient Copper oxide]
-  basis = fired
-  loss = 0
-  CuO = 100
-
-  """
-
-const clear = "[base]\nWhiting = 50\nSilica = 60\n"
-
-fn with_studio(scene: fn()) {
-  with_tool(() => {
-    write_file("materials.glaze", materials)
-    write_file("clear.glaze", clear)
-    write_file("green.glaze", "[additions]\nCopper oxide = 4\n")
-    scene()
   })
 }
 
@@ -219,12 +203,23 @@ test "the files' order sets the oxides' order, and an empty file adds nothing" w
     Flint = 90
 
     """
+  lime = """
+    [oxides]
+    CaO = 56 flux
+    SiO2 = 60 non-flux
+
+    [ingredient Whiting]
+    basis = raw
+    loss = 44
+    CaO = 56
+
+    """
   stdout = "Unity formula, in moles\n  MgO   0.25  flux\n  CaO   0.75  flux\n  SiO2  1.50\n"
   with_studio(() => {
     write_file("pasted.glaze", pasted)
     write_file("empty.glaze", "")
-    expect run_command("--places 2 pasted.glaze empty.glaze materials.glaze")
-      == CommandResult { stdout }
+    write_file("lime.glaze", lime)
+    expect run_command("--places 2 pasted.glaze empty.glaze lime.glaze") == CommandResult { stdout }
   })
 }
 
@@ -260,7 +255,7 @@ test "two recipes are refused, and not blended" with scenarios {
 }
 
 test "a mistake in a lone file is given without its name" with scenarios {
-  with_tool(() => {
+  with_studio(() => {
     write_file(
       "one.glaze",
       "[ingredient a=b]\nbasis = raw\nloss = 0\nSiO2 = 100\n\n{materials}\n{clear}",
@@ -284,18 +279,6 @@ test "a file that can't be read is named, even if an earlier one has a mistake" 
   })
 }
 
-const shelf: Str = embed "../examples/materials.glaze"
-const copper: Str = embed "../examples/copper.glaze"
-const to_wollastonite = "--without Whiting --with Wollastonite"
-
-fn expect_run(options: Str, recipe: Str, expected: CommandResult) {
-  with_tool(() => {
-    write_file("materials.glaze", shelf)
-    write_file("recipe.glaze", recipe)
-    expect run_command("{options} materials.glaze recipe.glaze") == expected
-  })
-}
-
 test "a swap keeps the formula, and the additions" with scenarios {
   stdout = """
     [base]
@@ -310,7 +293,9 @@ test "a swap keeps the formula, and the additions" with scenarios {
     #   SiO2  2.000  2.000  +0.000
 
     """
-  expect_run(to_wollastonite, copper, CommandResult { stdout })
+  with_studio(() => {
+    expect run_recipe(to_wollastonite, copper) == CommandResult { stdout }
+  })
 }
 
 test "--places rounds the weights, and the new formula is of those" with scenarios {
@@ -325,7 +310,9 @@ test "--places rounds the weights, and the new formula is of those" with scenari
 
     """
   recipe = "[base]\nWhiting = 0.05\nSilica = 0.06\n"
-  expect_run("--places 2 {to_wollastonite}", recipe, CommandResult { stdout })
+  with_studio(() => {
+    expect run_recipe("--places 2 {to_wollastonite}", recipe) == CommandResult { stdout }
+  })
 }
 
 test "a formula that can't be kept gets the closest mix, and a warning" with scenarios {
@@ -344,7 +331,9 @@ test "a formula that can't be kept gets the closest mix, and a warning" with sce
 
     """
   recipe = "[base]\nWhiting = 50\nSilica = 15\n"
-  expect_run(to_wollastonite, recipe, CommandResult { stdout, stderr })
+  with_studio(() => {
+    expect run_recipe(to_wollastonite, recipe) == CommandResult { stdout, stderr }
+  })
 }
 
 test "of several exact mixes, the one that needs least of the last names is taken" with scenarios {
@@ -363,7 +352,9 @@ test "of several exact mixes, the one that needs least of the last names is take
   options = "--without Dolomite --with Whiting --with Talc --with Silica --with Wollastonite"
     + " --with Magnesite"
   recipe = "[base]\nSilica = 40\nDolomite = 50\nSilica = 20\n"
-  expect_run(options, recipe, CommandResult { stdout })
+  with_studio(() => {
+    expect run_recipe(options, recipe) == CommandResult { stdout }
+  })
 }
 
 test "a flux that's lost is shared among the others, and each gets a warning" with scenarios {
@@ -390,7 +381,10 @@ test "a flux that's lost is shared among the others, and each gets a warning" wi
 
     """
   recipe = "[base]\nWhiting = 30\nMagnesite = 16\nSilica = 600\n\n[additions]\nMagnesite = 8\n"
-  expect_run("--without Magnesite --with 'Copper oxide'", recipe, CommandResult { stdout, stderr })
+  with_studio(() => {
+    expect run_recipe("--without Magnesite --with 'Copper oxide'", recipe)
+      == CommandResult { stdout, stderr }
+  })
 }
 
 test "a refused swap prints its reason, and no recipe" with scenarios {
@@ -400,13 +394,13 @@ test "a refused swap prints its reason, and no recipe" with scenarios {
     ("--with Wollastonite --with 'Frit 3134'", `unknown ingredient "Frit 3134"`),
     ("--without Whiting", "the ingredients to choose from have no flux"),
   )
-  expect_run(options, copper, refusal(reason))
+  with_studio(() => { expect run_recipe(options, copper) == refusal(reason) })
 }
 
 test "warnings about analyses come first, and those about changes last" with scenarios {
   recipe = "{clear}CMC gum = 1\n{gum}[ingredient Sand]\nbasis = raw\nloss = 0\nSiO2 = 0"
-  with_tool(() => {
-    expect run_command("--without Silica --with Sand", input: shelf + recipe).stderr
+  with_studio(() => {
+    expect run_command("--without Silica --with Sand", input: materials + recipe).stderr
       == `glaze: warning: the raw percentages and loss of "Sand" total 0%,`
         + " so check them and its basis\n"
         + "glaze: warning: \"CMC gum\" is no longer in the base\n"
@@ -424,7 +418,9 @@ test "a percentage is shown with the weight that it stands for" with scenarios {
       CuO  0.110  flux
 
     """
-  expect_run("", clear + "\n[additions]\nCopper oxide = 4%\n", CommandResult { stdout })
+  with_studio(() => {
+    expect run_recipe("", clear + "\n[additions]\nCopper oxide = 4%\n") == CommandResult { stdout }
+  })
 }
 
 test "percentages and weights may be mixed, and the base may be in a later file" with scenarios {
@@ -444,8 +440,7 @@ test "percentages and weights may be mixed, and the base may be in a later file"
       CuO  0.069  flux
 
     """
-  with_tool(() => {
-    write_file("materials.glaze", shelf)
+  with_studio(() => {
     write_file(
       "green.glaze",
       "[additions]\nCopper oxide = 2.50 %\nTalc = 100\nCopper oxide = 137.5\n",
@@ -470,14 +465,21 @@ test "a percentage counts the base's later lines too, and may be 0 or over 100" 
       no oxides
 
     """
-  additions = "[additions]\nWollastonite = 150%\nCopper oxide = 0%\n\n"
-  (start, rest) = ("Whiting = 20\nSilica = 60\n", "Whiting = 30\nDolomite = 10\n")
-  expect_run("--places 5", "{additions}[base]\n{start}{rest}", CommandResult { stdout })
-  expect_run(
-    "--places 5",
-    "[base]\n{start}\n{additions}[base]\n{rest}",
-    refusal("recipe.glaze: line 9: there's already a [base] at line 1"),
-  )
+  recipe = "[additions]\nWollastonite = 150%\nCopper oxide = 0%\n\n"
+    + "[base]\nWhiting = 20\nSilica = 60\nWhiting = 30\nDolomite = 10\n"
+  with_studio(() => {
+    expect run_recipe("--places 5", recipe) == CommandResult { stdout }
+  })
+}
+
+test "a base that goes on after its additions is refused at its second title" with scenarios {
+  recipe = "[base]\nWhiting = 20\nSilica = 60\n\n"
+    + "[additions]\nWollastonite = 150%\nCopper oxide = 0%\n\n"
+    + "[base]\nWhiting = 30\nDolomite = 10\n"
+  with_studio(() => {
+    expect run_recipe("--places 5", recipe)
+      == refusal("recipe.glaze: line 9: there's already a [base] at line 1")
+  })
 }
 
 test "a percentage's moles come from its exact weight, and not the heading's" with scenarios {
@@ -491,7 +493,9 @@ test "a percentage's moles come from its exact weight, and not the heading's" wi
 
     """
   recipe = "[base]\nWhiting = 0.000000005\nSilica = 0.000000006\n\n[additions]\nCopper oxide = 5%\n"
-  expect_run("--places 4", recipe, CommandResult { stdout })
+  with_studio(() => {
+    expect run_recipe("--places 4", recipe) == CommandResult { stdout }
+  })
 }
 
 test "--places doesn't round a percentage's heading" with scenarios {
@@ -505,7 +509,9 @@ test "--places doesn't round a percentage's heading" with scenarios {
 
     """
   recipe = "[base]\nWhiting = 50\nSilica = 41.604\n\n[additions]\nCopper oxide = 0.25%\n"
-  expect_run("--places 1", recipe, CommandResult { stdout })
+  with_studio(() => {
+    expect run_recipe("--places 1", recipe) == CommandResult { stdout }
+  })
 }
 
 test "a percentage that's misplaced, malformed or of an unknown name is refused" with scenarios {
@@ -518,12 +524,11 @@ test "a percentage that's misplaced, malformed or of an unknown name is refused"
     ),
     ("{clear}\n[additions]\nRutile = 0%\n", "unknown ingredient \"Rutile\""),
   )
-  expect_run("", recipe, refusal(reason))
+  with_studio(() => { expect run_recipe("", recipe) == refusal(reason) })
 }
 
 test "a percentage keeps its strength through a swap, or the swap is refused" with scenarios {
-  with_tool(() => {
-    write_file("materials.glaze", shelf)
+  with_studio(() => {
     write_file("old.glaze", clear + "[additions]\nCopper oxide = 4%\n")
     write_file("new.glaze", run_command("{to_wollastonite} materials.glaze old.glaze").stdout)
     expect run_command("materials.glaze new.glaze").stdout
@@ -550,7 +555,9 @@ test "a swap doesn't bring in an ingredient that was set to 0" with scenarios {
 
     """
   recipe = clear + "Dolomite = 3\nCopper oxide = 0\n"
-  expect_run("--without Dolomite", recipe, CommandResult { stdout })
+  with_studio(() => {
+    expect run_recipe("--without Dolomite", recipe) == CommandResult { stdout }
+  })
 }
 
 test "either option may name an ingredient that was set to 0" with scenarios {
@@ -569,7 +576,9 @@ test "either option may name an ingredient that was set to 0" with scenarios {
   options = "--without Wollastonite --without Dolomite --with Whiting"
   recipe = "[base]\nWhiting = 0\nMagnesite = 0\nTalc = 0\n"
     + "Wollastonite = 60\nSilica = 30\nTalc = 10\nDolomite = 0\n"
-  expect_run(options, recipe, CommandResult { stdout })
+  with_studio(() => {
+    expect run_recipe(options, recipe) == CommandResult { stdout }
+  })
 }
 
 test "a swap that's saved at the end of its own recipe isn't blended with it" with scenarios {
@@ -595,9 +604,9 @@ test "a swap that's saved at the end of its own recipe isn't blended with it" wi
 
     """
   reason = "line 8: there's already a [base] at line 1"
-  expect_run(each("", to_wollastonite), recipe, refusal("recipe.glaze: {reason}"))
-  with_tool(() => {
-    expect run_command("", input: recipe + shelf) == refusal(reason)
+  with_studio(() => {
+    expect run_recipe(each("", to_wollastonite), recipe) == refusal("recipe.glaze: {reason}")
+    expect run_command("", input: recipe + materials) == refusal(reason)
   })
 }
 
@@ -609,13 +618,18 @@ const lost_title_reason =
   `"Zinc oxide" lists the ingredient "Copper oxide" as an oxide, so a title may be missing`
 
 test "an addition under a lost title is refused, and not ignored" with scenarios {
-  expect_run(each("", to_wollastonite), lost_title, refusal(lost_title_reason))
+  with_studio(() => {
+    expect run_recipe(each("", to_wollastonite), lost_title) == refusal(lost_title_reason)
+  })
 }
 
 test "a lost title comes after the recipe's other refusals, and before a swap's" with scenarios {
   options = each("--without Talc", "--without Whiting", "--with Flint", "--with 'Zinc oxide'")
-  expect_run(options, lost_title, refusal(lost_title_reason))
-  expect_run(options, "{lost_title}[additions]\nRutile = 1", refusal(`unknown ingredient "Rutile"`))
+  with_studio(() => {
+    expect run_recipe(options, lost_title) == refusal(lost_title_reason)
+    expect run_recipe(options, "{lost_title}[additions]\nRutile = 1")
+      == refusal(`unknown ingredient "Rutile"`)
+  })
 }
 
 test "an oxide may share an ingredient's name, and an unused one may be unknown" with scenarios {
@@ -633,7 +647,7 @@ test "an oxide may share an ingredient's name, and an unused one may be unknown"
     """
   recipe = "[additions]\nCuO = 4\n\n{clear}\n{zinc}\n"
     + "[ingredient CuO]\nbasis = raw\nloss = 0\nCuO = 100\n\n[additions]\nMagnesite = 8\n"
-  expect_run("", recipe, CommandResult { stdout })
+  with_studio(() => { expect run_recipe("", recipe) == CommandResult { stdout } })
 }
 
 const gum = "[ingredient CMC gum]\nbasis = raw\nloss = 100\n"
@@ -650,7 +664,10 @@ test "an ingredient that a swap drops gets a warning" with scenarios {
 
     """
   stderr = "glaze: warning: \"CMC gum\" is no longer in the base\n"
-  expect_run(to_wollastonite, "{clear}CMC gum = 1\n{gum}", CommandResult { stdout, stderr })
+  with_studio(() => {
+    expect run_recipe(to_wollastonite, "{clear}CMC gum = 1\n{gum}")
+      == CommandResult { stdout, stderr }
+  })
 }
 
 test "each dropped ingredient is named once, in order, unless it weighed 0" with scenarios {
@@ -670,7 +687,9 @@ test "each dropped ingredient is named once, in order, unless it weighed 0" with
 
     """
   recipe = "[base]\nCMC gum = 0.5\nWhiting = 50\nSilica = 15\nTalc = 0\nCMC gum = 0.5\n{gum}"
-  expect_run(to_wollastonite, recipe, CommandResult { stdout, stderr })
+  with_studio(() => {
+    expect run_recipe(to_wollastonite, recipe) == CommandResult { stdout, stderr }
+  })
 }
 
 table Stock    | label: Str {
@@ -708,9 +727,9 @@ test "whatever was weighed stays in the base, unless it's left out or warned of"
     }
   }
 
-  with_tool(() => {
+  with_studio(() => {
     // The magnesite gives every base and every list a flux.
-    result = run_command(options, input: "{recipe}Magnesite = 10\n{shelf}{gum}")
+    result = run_command(options, input: "{recipe}Magnesite = 10\n{materials}{gum}")
     expect result.exit_code == 0
     for stock in Stock.all {
       was_weighed = lines.any(line => line.0 == stock and line.1 != :empty)
@@ -748,7 +767,7 @@ test "a swap of 16 ingredients ends within a test's time, in either order" with 
   stderr = "glaze: warning: O0 changes by +0.560\n"
   rising = List.filled_by(16, i => "--with F{i}")
   options = each(rising.join(" "), rising.reversed().join(" "))
-  with_tool(() => {
+  with_studio(() => {
     expect run_command("--without Lime {options}", input: staircase())
       == CommandResult { stdout, stderr }
   })

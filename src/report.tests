@@ -3,7 +3,7 @@ import ./glaze { Portion }
 import ./recipe_file { NamedText }
 import ./rework { Swap }
 
-const shelf = """
+const lime_and_cobalt = """
   [oxides]
   SiO2 = 60 non-flux
   CoO = 75 non-flux
@@ -23,7 +23,7 @@ const shelf = """
   """
 
 fn rendered(recipe: Str, places: Places = 3) -> Text {
-  file = recipe_file.parse("{shelf}\n{recipe}")
+  file = recipe_file.parse("{lime_and_cobalt}\n{recipe}")
   render(glaze.convert(file.catalog, file.recipe), places)
 }
 
@@ -64,7 +64,7 @@ test "a percentage's heading has its weight too, rounded half up to 9 decimals" 
     (9_000_000_000, "9000000000% of base, weight 9900000000"),
   ]
   (share, shown) = each(cases)
-  file = recipe_file.parse("{shelf}\n[base]\nWhiting = 50\nSilica = 60")
+  file = recipe_file.parse("{lime_and_cobalt}\n[base]\nWhiting = 50\nSilica = 60")
   additions: List<Dose> = [Dose { ingredient: "Cobalt", quantity: :percent_of_base(share) }]
   conversion = glaze.convert(file.catalog, Recipe { ..file.recipe, additions })
   expect render(conversion, each(0, 18)).contains("Addition: Cobalt ({shown}), in moles per")
@@ -80,7 +80,7 @@ test "a name can't send an escape sequence to the terminal" {
 }
 
 fn rewritten(recipe: Str, swap: Swap, places: Places = 3) -> Text {
-  file = recipe_file.parse("{shelf}\n{recipe}")
+  file = recipe_file.parse("{lime_and_cobalt}\n{recipe}")
   render_reworked(rework.apply(file.catalog, file.recipe, swap, places), places)
 }
 
@@ -119,16 +119,16 @@ test "the table may have more places than the weights" {
     """
 }
 
-fn materials_with(name: Str) -> Text {
-  "{shelf}\n[ingredient {name}]\nbasis = raw\nloss = 0\nCaO = 28\nSiO2 = 72"
+fn catalog_with(name: Str) -> Text {
+  "{lime_and_cobalt}\n[ingredient {name}]\nbasis = raw\nloss = 0\nCaO = 28\nSiO2 = 72"
 }
 
 // Uses the name for an ingredient of the base and for an addition.
 fn reads_back(name: Str) -> Bool {
-  materials = materials_with(name)
-  file = recipe_file.parse("{materials}\n[base]\n {name} = 9.5\n[additions]\n {name} = 0.25")
+  definitions = catalog_with(name)
+  file = recipe_file.parse("{definitions}\n[base]\n {name} = 9.5\n[additions]\n {name} = 0.25")
   text = render_reworked(rework.apply(file.catalog, file.recipe, Swap {}, 3), 3)
-  saved = [NamedText { name: "materials", text: materials }, NamedText { name: "new", text }]
+  saved = [NamedText { name: "catalog", text: definitions }, NamedText { name: "new", text }]
   recipe_file.parse_all(saved) == file
 }
 
@@ -137,7 +137,7 @@ test "a name that's awkward to write still reads back" {
 }
 
 test "any name that a file can give reads back" (typed: Text) {
-  names = recipe_file.parse(materials_with(typed)).catalog.ingredients.keys() catch _ { return }
+  names = recipe_file.parse(catalog_with(typed)).catalog.ingredients.keys() catch _ { return }
   expect reads_back(names[3])
 }
 
