@@ -180,16 +180,6 @@ test "a line that begins with an ingredient's name is counted or refused, whatev
   expect not recipe.base.is_empty()
 }
 
-test "a tab or a no-break space may follow a molar mass" {
-  space = each("\t", "\u{a0}")
-  expect parse("[oxides]\nMgO = 40{space}flux") == parse("[oxides]\nMgO = 40 flux")
-}
-
-test "a tab or a no-break space may follow [ingredient" {
-  file = parse("[ingredient{each("\t", "\u{a0}")}Ball clay]\nbasis = raw\nloss = 0")
-  expect file.catalog.ingredients.keys() == ["Ball clay"]
-}
-
 // Each of Unicode's spaces, apart from those that break a line.
 const spaces: Str = " \t\u{a0}\u{1680}\u{2000}\u{2001}\u{2002}\u{2003}\u{2004}\u{2005}\u{2006}"
   + "\u{2007}\u{2008}\u{2009}\u{200a}\u{202f}\u{205f}\u{3000}"

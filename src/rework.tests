@@ -21,9 +21,13 @@ fn studio(base: Str) -> RecipeFile { recipe_file.parse("{materials}\n{oddities}\
 
 fn swapping(leave_out: List<Text>, bring_in: List<Text>) -> Swap { Swap { leave_out, bring_in } }
 
+fn reworked(recipe: Str, swap: Swap, places: Places = 3) -> Reworked {
+  file = studio(recipe)
+  apply(file.catalog, file.recipe, swap, places)
+}
+
 fn base_after(base: Str, swap: Swap, places: Places = 3) -> Text {
-  file = studio(base)
-  apply(file.catalog, file.recipe, swap, places).recipe.base
+  reworked(base, swap, places).recipe.base
     .map(portion => "{portion.ingredient} {portion.weight.text().without_trailing_zeros()}")
     .join(", ")
 }
@@ -122,11 +126,6 @@ test "a lack of flux is the reason given, if a weight is too large as well" {
     "Whiting = 0.0001\nSilica = 5000000000",
     swap,
   ) fails SwapRefusal.no_flux_once_rounded
-}
-
-fn reworked(recipe: Str, swap: Swap, places: Places = 3) -> Reworked {
-  file = studio(recipe)
-  apply(file.catalog, file.recipe, swap, places)
 }
 
 test "the new formula is that of the rounded weights" {
