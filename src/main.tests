@@ -59,6 +59,47 @@ test "two files that each have a byte-order mark can be piped in together" with 
   })
 }
 
+test "a file from another editor is read, and #OM4 is a comment where #6 isn't" with scenarios {
+  recipe = """
+    [base]
+    #6 Tile = 25.5
+    Whiting = 50
+    #OM4 = 20
+
+    [oxides]
+    Al2O3 = 102 non-flux
+    SiO2 = 60 non-flux
+    Fe2O3 = 160 non-flux
+    CaO = 56 flux
+    MgO = 40 flux
+
+    [ingredient #6 Tile]
+    basis = fired
+    loss = 20
+    Al2O3 = 50
+    SiO2 = 50
+
+    [ingredient Whiting]
+    basis = raw
+    loss = 44
+    CaO = 56
+    Fe2O3 = 0.02
+
+    """
+  stdout = """
+    Unity formula, in moles
+      CaO    1.000  flux
+      Al2O3  0.200
+      SiO2   0.340
+      Fe2O3  0.000
+
+    """
+  with_studio(() => {
+    expect run_command("", input: "\u{feff}" + recipe.replace("\n", "\r\n"))
+      == CommandResult { stdout }
+  })
+}
+
 test "--places sets the rounding" with scenarios {
   with_studio(() => {
     expect run_command("celadon.glaze --places 1").stdout.contains("  SiO2   3.9\n")

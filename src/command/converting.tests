@@ -13,6 +13,17 @@ test "a doubtful analysis gets a warning, and is used as it was given" with scen
   })
 }
 
+test "an analysis that totals far more than 100% isn't rescaled" with scenarios {
+  recipe = "[base]\nChalk = 28\nSilica = 75\n\n"
+    + "[ingredient Chalk]\nbasis = raw\nloss = 44\nCaO = 100\n"
+  stdout = "Unity formula, in moles\n  CaO   1  flux\n  SiO2  3\n"
+  stderr = `glaze: warning: the raw percentages and loss of "Chalk" total 144%,`
+    + " so check them and its basis\n"
+  with_studio(() => {
+    expect run_recipe("-p 0", recipe) == CommandResult { stdout, stderr }
+  })
+}
+
 test "each doubtful analysis gets its own warning, even an addition's" with scenarios {
   input = celadon.replace("CaO = 56.03", "CaO = 100").replace("Fe2O3 = 100", "Fe2O3 = 85")
   advice = "so check them and its basis\n"
@@ -36,6 +47,15 @@ test "a refused recipe prints its reason, and no formula" with scenarios {
       == refusal(`"Potash feldspar" lists the oxide "K20", which has no molar mass`)
     expect run_command("", input: celadon.replace("Silica = 30", "Silica = -30"))
       == refusal(`line 5: "Silica" needs a weight of 0 or more, but has "-30"`)
+  })
+}
+
+test "an ingredient with no basis is refused, even if it's unused" with scenarios {
+  with_studio(() => {
+    expect run_recipe("", "{clear}\n[ingredient Chalk]\nloss = 44\nCaO = 56\n") == refusal(
+      `recipe.glaze: line 5: "Chalk" has to say what its percentages describe:`
+        + " basis = raw, or basis = fired"
+    )
   })
 }
 
@@ -88,6 +108,24 @@ test "a lost title comes after the recipe's other refusals, and before a swap's"
     expect run_recipe(options, lost_title) == refusal(lost_title_reason)
     expect run_recipe(options, "{lost_title}[additions]\nRutile = 1")
       == refusal(`unknown ingredient "Rutile"`)
+  })
+}
+
+test "a lack of flux comes before an unknown addition and a lost title" with scenarios {
+  recipe = "[base]\nSilica = 60\n\n[additions]\nWhiting = 50\nRutile = 1\n\n"
+    + "{zinc}# additions\nCopper oxide = 4\n"
+  with_studio(() => {
+    expect run_recipe("", recipe)
+      == refusal("the base recipe has no flux, so it can't be scaled to one mole of flux")
+  })
+}
+
+test "an addition's unknown oxide comes before a lost title and a wrong swap" with scenarios {
+  recipe = "{clear}\n{zinc}# additions\nCopper oxide = 4\n\n"
+    + "[ingredient Rutile]\nbasis = raw\nloss = 0\nTiO2 = 100\n\n[additions]\nRutile = 1\n"
+  with_studio(() => {
+    expect run_recipe("--without Talc", recipe)
+      == refusal(`"Rutile" lists the oxide "TiO2", which has no molar mass`)
   })
 }
 

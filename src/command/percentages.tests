@@ -125,3 +125,23 @@ test "a percentage keeps its strength through a swap, or the swap is refused" wi
     )
   })
 }
+
+test "a percentage stays one through a swap if no file could give its weight" with scenarios {
+  stdout = """
+    [base]
+    Whiting = 0.1
+
+    [additions]
+    Copper oxide = 0.00000002%
+
+    # Unity formula, in moles: old, new, change
+    #   CaO   1.000  1.000  +0.000  flux
+    #   SiO2  1.667  0.000  -1.667
+
+    """
+  stderr = "glaze: warning: SiO2 changes by -1.667\n"
+  recipe = "[base]\nWhiting = 0.1\nSilica = 0.1\n\n[additions]\nCopper oxide = 0.00000001%\n"
+  with_studio(() => {
+    expect run_recipe("--without Silica", recipe) == CommandResult { stdout, stderr }
+  })
+}

@@ -106,6 +106,33 @@ test "warnings about analyses come first, and those about changes last" with sce
   })
 }
 
+test "one swap may get every kind of warning, even of an ingredient it doesn't use" with scenarios {
+  stdout = """
+    [base]
+    Wollastonite = 59.154
+
+    [additions]
+    Copper oxide = 2.64
+
+    # Unity formula, in moles: old, new, change
+    #   CaO   1.000  1.000  +0.000  flux
+    #   SiO2  0.500  0.999  +0.499
+
+    """
+  stderr = """
+    glaze: warning: the fired percentages of "Sand" total 90%, so check them and its basis
+    glaze: warning: "Silica" is no longer in the base
+    glaze: warning: "CMC gum" is no longer in the base
+    glaze: warning: SiO2 changes by +0.499
+
+    """
+  recipe = "[base]\nWhiting = 50\nSilica = 15\nCMC gum = 1\n\n[additions]\nCopper oxide = 4%\n\n"
+    + "{gum}\n[ingredient Sand]\nbasis = fired\nloss = 0\nSiO2 = 90\n"
+  with_studio(() => {
+    expect run_recipe("{to_wollastonite} --with Sand", recipe) == CommandResult { stdout, stderr }
+  })
+}
+
 table Stock    | label: Str {
   whiting      | "Whiting"
   silica       | "Silica"

@@ -108,6 +108,13 @@ test "a refused swap prints its reason, and no recipe" with scenarios {
   with_studio(() => { expect run_recipe(options, copper) == refusal(reason) })
 }
 
+test "a swap is refused if its flux rounds away" with scenarios {
+  with_studio(() => {
+    expect run_recipe("--places 0 {to_wollastonite}", "[base]\nWhiting = 0.3\nSilica = 6\n")
+      == refusal("the new base has no flux once its weights are rounded")
+  })
+}
+
 // Each ingredient has 3% of an oxide of its own, and 6% of each earlier ingredient's.
 fn staircase() -> Text {
   var text = "[base]\nLime = 100\n[ingredient Lime]\nbasis = raw\nloss = 0\nCaO = 100\n"
