@@ -5,7 +5,7 @@ pub module
 import big { Integer }
 import ./catalog { Number, Weight }
 import ./fraction { Fraction }
-import ./glaze { Portion }
+import ./portions { Portion, sample, total_weight }
 
 pub type Share = Number where it >= 0  // A percentage that may be over 100.
 
@@ -16,24 +16,12 @@ pub data Dose { ingredient: Text, quantity: Quantity }
 
 const whole: Share = 100
 
-// The raw weight of all the base's lines, in billionths.
-pub spec fn total_weight(base: [Portion]) -> Int { base.sum(portion => portion.weight.units) }
-
 // The weight that a quantity stands for. It counts units of 10^-20, so nothing has to be rounded.
 pub spec fn exact_weight(quantity: Quantity, base: [Portion]) -> Int {
   match quantity {
     :weight(weight) => weight.units * 100_000_000_000
     :percent_of_base(share) => share.units * total_weight(base)
   }
-}
-
-// Returns the base's weight in billionths. It may be more than a Weight can hold.
-internal fn weigh(base: [Portion]) -> Integer {
-  claim result.value() == total_weight(base) and result.value() >= 0
-
-  var total = Integer.from_int(0)
-  for portion in base { total = total.add_int(portion.weight.units) }
-  total
 }
 
 // Returns what to weigh out, for a base that weighs `base_total` billionths.
@@ -64,11 +52,4 @@ fn exact_quotient(dividend: Integer, divisor: Integer) -> Weight? {
   Weight.of(Number.units(try division.quotient.to_int()))
 }
 
-// Returns a weight of 1 of the ingredient.
-pub fn Dose.sample(self) -> Portion {
-  claim result.ingredient == @ingredient and result.weight == 1
-
-  Portion { ingredient: @ingredient, weight: 1 }
-}
-
-pub spec fn samples(doses: [Dose]) -> [Portion] { doses.map(dose => dose.sample()) }
+pub spec fn samples(doses: [Dose]) -> [Portion] { doses.map(dose => sample(dose.ingredient)) }

@@ -6,7 +6,8 @@
 pub module
 
 import ./catalog { Basis, Catalog, Ingredient, Number }
-import ./glaze { Recipe, is_used }
+import ./glaze { Recipe }
+import ./portions { is_used }
 
 // Published analyses often miss 100% by a point or so.
 const tolerance: Number = 2

@@ -4,15 +4,15 @@
 pub module
 
 import big { Integer }
-import ./catalog { Catalog, Weight, oxide_left }
-import ./doses { Dose, exact_weight, samples, total_weight }
+import ./catalog { Catalog }
+import ./doses { Dose, exact_weight, samples }
 import ./fraction { Fraction }
 import ./moles { OxideList, mole_scale, moles_per_weight }
+import ./portions { is_known, is_used, sample, total_weight, weight_left }
 
 part proofs/glaze
 
-// A line of a recipe's base. The weight is of the raw ingredient.
-pub data Portion { ingredient: Text, weight: Weight }
+pub type Portion = portions.Portion
 
 // Additions, such as colorants, are kept apart from the base.
 pub data Recipe { base: List<Portion>, additions: List<Dose> = [] }
@@ -80,10 +80,10 @@ pub fn convert(catalog: Catalog, recipe: Recipe) -> Conversion fails Refusal {
   }
 
   formula = base_formula(catalog, recipe.base)
-  check_known(catalog, recipe.additions.map(dose => dose.sample()))
+  check_known(catalog, recipe.additions.map(dose => sample(dose.ingredient)))
   check_analyses(catalog)
   flux = formula[0].moles.denominator  // Every amount is a fraction of the base's flux.
-  base_total = doses.weigh(recipe.base)
+  base_total = portions.weigh(recipe.base)
   additions = recipe.additions.map(dose => {
     addition_of(catalog, dose, dose.quantity.weight_in(base_total), flux)
   })
@@ -219,14 +219,6 @@ fn base_formula(catalog: Catalog, base: [Portion]) -> List<Amount> {
   per_mole_of_flux(oxides, moles, flux)
 }
 
-// The catalog has each of the ingredients, and each oxide that they list.
-pub spec fn is_known(catalog: Catalog, portions: [Portion]) -> Bool {
-  every portion in portions {
-    catalog.ingredients.get(portion.ingredient) is some(ingredient)
-      and every oxide, _ in ingredient.percentages { catalog.oxides.has(oxide) }
-  }
-}
-
 // The refusal names something that these portions really use, and that the catalog really lacks.
 pub spec fn names_an_unknown(refusal: Refusal, catalog: Catalog, portions: [Portion]) -> Bool {
   match refusal {
@@ -256,21 +248,6 @@ pub spec fn names_a_stray_line(refusal: Refusal, catalog: Catalog) -> Bool {
 
 pub spec fn is_only_an_ingredient(catalog: Catalog, name: Str) -> Bool {
   catalog.ingredients.has(name) and not catalog.oxides.has(name)
-}
-
-pub spec fn is_used(ingredient: Str, portions: [Portion]) -> Bool {
-  any portion in portions { portion.ingredient == ingredient }
-}
-
-// The weight of an oxide that these portions leave after firing.
-pub spec fn weight_left(catalog: Catalog, portions: [Portion], oxide: Str) -> Int {
-  portions.sum(portion => {
-    if catalog.ingredients.get(portion.ingredient) is some(ingredient) {
-      oxide_left(ingredient, portion.weight, oxide)
-    } else {
-      0
-    }
-  })
 }
 
 pub spec fn has_flux(catalog: Catalog, base: [Portion]) -> Bool {
@@ -307,18 +284,18 @@ pub spec fn is_on_scale(catalog: Catalog, addition: Addition, flux: Integer) -> 
     amount.oxide == oxides[i].key
       and amount.is_flux == oxides[i].value.is_flux
       and amount.moles.numerator.value() * oxides[i].value.molar_mass.units
-        == weight_left(catalog, [addition.dose.sample()], oxides[i].key) * mole_scale(oxides)
-          * addition.weight.numerator.value()
+        == weight_left(catalog, [sample(addition.dose.ingredient)], oxides[i].key)
+          * mole_scale(oxides) * addition.weight.numerator.value()
       and amount.moles.denominator.value() == flux.value() * addition.weight.denominator.value()
   }
 }
 
 fn addition_of(catalog: Catalog, dose: Dose, weight: Fraction, flux: Integer) -> Addition {
-  proved require flux.value() > 0 and is_known(catalog, [dose.sample()])
+  proved require flux.value() > 0 and is_known(catalog, [sample(dose.ingredient)])
   claim result.dose == dose and result.weight == weight and is_on_scale(catalog, result, flux)
 
   oxides = catalog.oxides.entry_list()
-  in_sample = moles_in(catalog, [dose.sample()], oxides, moles_per_weight(oxides))
+  in_sample = moles_in(catalog, [sample(dose.ingredient)], oxides, moles_per_weight(oxides))
   moles = in_sample.map(count => count.mul(weight.numerator))
   Addition { dose, weight, amounts: per_mole_of_flux(oxides, moles, flux.mul(weight.denominator)) }
 }

@@ -1,4 +1,4 @@
-import ./catalog { Basis, Ingredient, Oxide, Percent }
+import ./catalog { Basis, Ingredient, Oxide, Percent, Weight }
 import ./doses { Share }
 
 fn ingredient(basis: Basis, loss: Percent, percentages: List<(Text, Percent)>) -> Ingredient {
@@ -28,7 +28,7 @@ fn studio() -> Catalog {
   }
 }
 
-fn portions(lines: List<(Text, Weight)>) -> List<Portion> {
+fn base_of(lines: List<(Text, Weight)>) -> List<Portion> {
   lines.map(((ingredient, weight)) => Portion { ingredient, weight })
 }
 
@@ -41,7 +41,7 @@ fn shown(amounts: [Amount]) -> Text {
 }
 
 fn formula_of(lines: List<(Text, Weight)>) -> Text {
-  shown(unity_formula(studio(), portions(lines)))
+  shown(unity_formula(studio(), base_of(lines)))
 }
 
 test "Seger's cone 4 comes out as he gave it" {
@@ -81,7 +81,7 @@ test "an unknown ingredient is the reason given, since it may be the missing flu
 }
 
 fn lime_glaze_with(additions: List<(Text, Weight)>) -> Conversion {
-  base = portions([("whiting", 200), ("silica", 240)])
+  base = base_of([("whiting", 200), ("silica", 240)])
   convert(studio(), Recipe { base, additions: by_weight(additions) })
 }
 
@@ -95,7 +95,7 @@ test "each addition is reported for one mole of the base's flux, with its loss c
 }
 
 test "a flux among the additions doesn't rescue a base with none" {
-  recipe = Recipe { base: portions([("silica", 100)]), additions: by_weight([("whiting", 5)]) }
+  recipe = Recipe { base: base_of([("silica", 100)]), additions: by_weight([("whiting", 5)]) }
   expect convert(studio(), recipe) fails :no_flux
 }
 
@@ -107,11 +107,11 @@ test "an unknown addition is refused" {
 test "what's wrong with the base is the reason given, whatever is wrong with the additions" {
   additions = by_weight([(each("rutile", "talc"), 4)])
   expect convert(studio(), Recipe {
-    base: portions([("witing", 1)]),
+    base: base_of([("witing", 1)]),
     additions,
   }) fails :unknown_ingredient("witing")
 
-  expect convert(studio(), Recipe { base: portions([("silica", 1)]), additions }) fails :no_flux
+  expect convert(studio(), Recipe { base: base_of([("silica", 1)]), additions }) fails :no_flux
 }
 
 // Adds two analyses that list other ingredients as oxides.
@@ -124,14 +124,14 @@ fn studio_with_stray_lines() -> Catalog {
 
 test "the first stray line is refused, even if it's 0 or its ingredient comes later" {
   catalog = studio_with_stray_lines()
-  base = portions([("whiting", 1)])
+  base = base_of([("whiting", 1)])
   expect convert(catalog, Recipe { base }) fails :stray_line("zinc", "tin")
   expect unity_formula(catalog, base) fails :stray_line("zinc", "tin")
 }
 
 test "an analysis that lists its own name needs a molar mass for it, even if it's unused" {
   var catalog = studio()
-  base = portions([("whiting", 1)])
+  base = base_of([("whiting", 1)])
   catalog.ingredients["ZnO"] = ingredient(:raw, 0, [("ZnO", 100)])
   expect unity_formula(catalog, base) fails :stray_line("ZnO", "ZnO")
   catalog.oxides["ZnO"] = Oxide { molar_mass: 81, is_flux: true }
@@ -140,12 +140,12 @@ test "an analysis that lists its own name needs a molar mass for it, even if it'
 
 test "a stray line is the reason given only if the recipe has nothing else wrong" {
   catalog = studio_with_stray_lines()
-  expect convert(catalog, Recipe { base: portions([("silica", 1)]) }) fails :no_flux
-  expect convert(catalog, Recipe { base: portions([("tin", 1)]) }) fails :unknown_oxide(
+  expect convert(catalog, Recipe { base: base_of([("silica", 1)]) }) fails :no_flux
+  expect convert(catalog, Recipe { base: base_of([("tin", 1)]) }) fails :unknown_oxide(
     "tin",
     "silica",
   )
-  recipe = Recipe { base: portions([("whiting", 1)]), additions: by_weight([("tin", 1)]) }
+  recipe = Recipe { base: base_of([("whiting", 1)]), additions: by_weight([("tin", 1)]) }
   expect convert(catalog, recipe) fails :unknown_oxide("tin", "silica")
 }
 
@@ -164,7 +164,7 @@ test "neither the order of the lines nor the size of the batch matters" (
   lines: List<(Stock, Grams)>,
   extra_batches: u8,
 ) {
-  base = portions([("feldspar", 1)])
+  base = base_of([("feldspar", 1)])
     + lines.map(((stock, weight)) => Portion { ingredient: stock.label, weight })
   batches = Int(extra_batches) + 1
   scaled = base.reversed().map(portion => Portion { ..portion, weight: portion.weight * batches })
@@ -179,18 +179,18 @@ fn percentage_added(base: List<Portion>, ingredient: Str, share: Share) -> Addit
 }
 
 test "a percentage is of the base's raw weight, without the other additions" {
-  base = portions([("whiting", 150), ("gum", 50), ("silica", 250), ("whiting", 50)])
+  base = base_of([("whiting", 150), ("gum", 50), ("silica", 250), ("whiting", 50)])
   added = percentage_added(base, "whiting, as fired", 10)
   expect added.weight.to_fixed(0) == "50"
   expect shown(added.amounts) == "K2O 0.000, CaO 0.250, Al2O3 0.000, SiO2 0.000"
 }
 
 test "a percentage may stand for less or more than a Weight can hold" {
-  least = percentage_added(portions([("whiting", 0.000000001)]), "whiting", 0.1)
+  least = percentage_added(base_of([("whiting", 0.000000001)]), "whiting", 0.1)
   expect least.weight.to_fixed(12) == "0.000000000001"
   expect least.amounts[1].moles.to_fixed(3) == "0.001"
 
-  base = portions([("whiting", 9_000_000_000), ("whiting", 9_000_000_000)])
+  base = base_of([("whiting", 9_000_000_000), ("whiting", 9_000_000_000)])
   most = percentage_added(base, "whiting", 9_000_000_000)
   expect most.weight.to_fixed(0) == "1620000000000000000"
   expect most.amounts[1].moles.to_fixed(0) == "90000000"
@@ -202,7 +202,7 @@ test "a percentage's moles don't depend on the size of the batch" (
   share: Share,
   extra_batches: u8,
 ) {
-  base = portions([("feldspar", 1)])
+  base = base_of([("feldspar", 1)])
     + lines.map(((stock, weight)) => Portion { ingredient: stock.label, weight })
   batches = Int(extra_batches) + 1
   scaled = base.map(portion => Portion { ..portion, weight: portion.weight * batches })

@@ -9,8 +9,9 @@ import ./closest { Yield, is_closest, mixed_flux }
 import ./doses { Dose, exact_weight }
 import ./doubts { Doubt }
 import ./fraction { Fraction, Places }
-import ./glaze { Portion, Recipe, Refusal, is_known, is_used, weight_left }
+import ./glaze { Recipe, Refusal }
 import ./moles { mole_scale, moles_per_weight }
+import ./portions { Portion, is_known, is_used, sample, weight_left }
 
 const max_listed = 16
 
@@ -93,7 +94,10 @@ pub fn apply(catalog: Catalog, recipe: Recipe, swap: Swap, places: Places) -> Re
   Reworked {
     recipe: Recipe { base, additions: kept_additions(recipe, base) },
     changes: changes.between(before, glaze.unity_formula(catalog, base)),
-    doubts: doubts.find(catalog, Recipe { ..recipe, base: recipe.base + one_of_each(names) }),
+    doubts: doubts.find(catalog, Recipe {
+      ..recipe,
+      base: recipe.base + names.map(name => sample(name)),
+    }),
     dropped: dropped_names(names, recipe.base, base),
   }
 }
@@ -178,10 +182,9 @@ pub fn exact_weights(catalog: Catalog, base: [Portion], names: [Text]) -> List<F
   target = yield_of(catalog, base)
   if target.flux.is_zero() { fail Refusal.no_flux }
   glaze.check_analyses(catalog)
-  samples = one_of_each(names)
-  glaze.check_known(catalog, samples)
+  glaze.check_known(catalog, names.map(name => sample(name)))
   if names.size > max_listed { fail SwapRefusal.too_many(names.size) }
-  sources = samples.map(sample => yield_of(catalog, [sample]))
+  sources = names.map(name => yield_of(catalog, [sample(name)]))
   if sources.all(source => source.flux.is_zero()) { fail SwapRefusal.no_flux_listed }
 
   weights = closest.mix(sources, target)
@@ -242,8 +245,8 @@ pub spec fn keeps_additions(before: Recipe, after: Recipe) -> Bool {
 }
 
 fn kept_additions(recipe: Recipe, new_base: [Portion]) -> List<Dose> {
-  old_total = doses.weigh(recipe.base)
-  new_total = doses.weigh(new_base)
+  old_total = portions.weigh(recipe.base)
+  new_total = portions.weigh(new_base)
   recipe.additions.map(dose => {
     quantity = dose.quantity.carried_over(old_total, new_total)
       else fail SwapRefusal.weight_not_kept(dose.ingredient)
@@ -273,7 +276,7 @@ fn rounded_base(
   prove every i in positions { units[i].is_zero() == (exact[i].rounded(digits) == 0) }
   proof filter_same(positions, i => not units[i].is_zero(), i => exact[i].rounded(digits) != 0)
   prove kept == range_list(0, names.size).filter(i => exact[i].rounded(digits) != 0)
-  if yield_of(catalog, one_of_each(kept.map(i => names[i]))).flux.is_zero() {
+  if yield_of(catalog, kept.map(i => sample(names[i]))).flux.is_zero() {
     fail SwapRefusal.no_flux_once_rounded
   }
 
@@ -290,10 +293,6 @@ fn rounded_units(weight: Fraction, places: Places) -> Integer {
 
   digits = min(places, Number.places)
   weight.nearest(10.pow(digits)).mul_int(10.pow(Number.places - digits))
-}
-
-fn one_of_each(names: [Text]) -> List<Portion> {
-  names.map(ingredient => Portion { ingredient, weight: 1 })
 }
 
 fn yield_of(catalog: Catalog, portions: [Portion]) -> Yield {

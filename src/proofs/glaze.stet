@@ -89,7 +89,7 @@ proof fn scale_cancels(
     old_moles = before.amounts[i].moles
     new_moles = after.amounts[i].moles
     product_scales(
-      weight_left(catalog, [before.dose.sample()], oxides[i].key) * mole_scale(oxides),
+      weight_left(catalog, [sample(before.dose.ingredient)], oxides[i].key) * mole_scale(oxides),
       oxides[i].value.molar_mass.units,
       before.weight.numerator.value(),
       after.weight.numerator.value(),
