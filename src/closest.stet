@@ -1,11 +1,9 @@
 // Finds the mix of some ingredients whose unity formula is closest to a target.
 import big { Integer }
 import ./least_squares { in_lowest_terms }
+import ./moles { Content, Yield, values }
 
 part proofs/closest
-
-// The moles of each oxide in some material, and the total of those that are fluxes.
-internal data Yield { moles: List<Integer>, flux: Integer }
 
 // Returns a weight for each source, on no particular scale. A source is what one unit of weight
 // yields. Among equally close mixes, it's the one with the least of the last source, and so on.
@@ -28,15 +26,7 @@ internal fn mix(sources: [Yield], target: Yield) -> List<Integer> {
   weights
 }
 
-// A Yield in plain numbers, for claims.
-pub spec data Content { moles: [Int], flux: Int }
-
-internal spec fn Yield.content(self) -> Content {
-  Content { moles: values(@moles), flux: @flux.value() }
-}
-
 internal spec fn contents(sources: [Yield]) -> [Content] { sources.map(source => source.content()) }
-internal spec fn values(numbers: [Integer]) -> [Int] { numbers.map(number => number.value()) }
 
 // No mix is closer. Whole weights cover every ratio, and a formula doesn't depend on their scale.
 // A mix's distance is `squared_gaps` over the squares of its flux and the target's.
@@ -117,11 +107,11 @@ fn blend(sources: [Yield], weights: [Integer], oxide_count: Size) -> Yield {
 
   Yield {
     moles: List.filled_by(oxide_count, at => dot(weights, sources.map(source => source.moles[at]))),
-    flux: total_flux(sources, weights),
+    flux: flux_of_mix(sources, weights),
   }
 }
 
-internal fn total_flux(sources: [Yield], weights: [Integer]) -> Integer {
+internal fn flux_of_mix(sources: [Yield], weights: [Integer]) -> Integer {
   require weights.size == sources.size
   claim result.value() == mixed_flux(contents(sources), values(weights))
 

@@ -7,7 +7,7 @@ import big { Integer }
 import ./catalog { Catalog }
 import ./doses { Dose, exact_weight, samples }
 import ./fraction { Fraction }
-import ./moles { OxideList, mole_scale, moles_per_weight }
+import ./moles { OxideList, Yield, mole_scale, moles_in, yield_of }
 import ./portions { is_known, is_used, sample, total_weight, weight_left }
 
 part proofs/glaze
@@ -79,13 +79,13 @@ pub fn convert(catalog: Catalog, recipe: Recipe) -> Conversion fails Refusal {
     }
   }
 
-  formula = base_formula(catalog, recipe.base)
+  fired = base_yield(catalog, recipe.base)
   check_known(catalog, recipe.additions.map(dose => sample(dose.ingredient)))
   check_analyses(catalog)
-  flux = formula[0].moles.denominator  // Every amount is a fraction of the base's flux.
+  formula = per_mole_of_flux(catalog.oxides.entry_list(), fired.moles, fired.flux)
   base_total = portions.weigh(recipe.base)
   additions = recipe.additions.map(dose => {
-    addition_of(catalog, dose, dose.quantity.weight_in(base_total), flux)
+    addition_of(catalog, dose, dose.quantity.weight_in(base_total), fired.flux)
   })
 
   Conversion { formula, additions }
@@ -204,19 +204,17 @@ pub fn unity_formula(catalog: Catalog, base: [Portion]) -> List<Amount> fails Re
   claim if succeeds { fluxes_total_one(result) }
   claim if succeeds { is_in_proportion(catalog, base, result) }
 
-  formula = base_formula(catalog, base)
+  fired = base_yield(catalog, base)
   check_analyses(catalog)
-  formula
+  per_mole_of_flux(catalog.oxides.entry_list(), fired.moles, fired.flux)
 }
 
 // Leaves stray lines to the caller, since `convert` has to refuse an unknown addition first.
-fn base_formula(catalog: Catalog, base: [Portion]) -> List<Amount> {
+fn base_yield(catalog: Catalog, base: [Portion]) -> Yield {
   check_known(catalog, base)
-  oxides = catalog.oxides.entry_list()
-  moles = moles_in(catalog, base, oxides, moles_per_weight(oxides))
-  flux = total_flux(oxides, moles)
-  if flux.is_zero() { fail Refusal.no_flux }
-  per_mole_of_flux(oxides, moles, flux)
+  fired = yield_of(catalog, base)
+  if fired.flux.is_zero() { fail Refusal.no_flux }
+  fired
 }
 
 // The refusal names something that these portions really use, and that the catalog really lacks.
@@ -295,7 +293,7 @@ fn addition_of(catalog: Catalog, dose: Dose, weight: Fraction, flux: Integer) ->
   claim result.dose == dose and result.weight == weight and is_on_scale(catalog, result, flux)
 
   oxides = catalog.oxides.entry_list()
-  in_sample = moles_in(catalog, [sample(dose.ingredient)], oxides, moles_per_weight(oxides))
+  in_sample = moles_in(catalog, [sample(dose.ingredient)], oxides)
   moles = in_sample.map(count => count.mul(weight.numerator))
   Addition { dose, weight, amounts: per_mole_of_flux(oxides, moles, flux.mul(weight.denominator)) }
 }
@@ -325,62 +323,6 @@ internal fn check_analyses(catalog: Catalog) {
       }
     }
   }
-}
-
-fn oxide_weight(catalog: Catalog, portions: [Portion], oxide: Str) -> Integer {
-  proved require is_known(catalog, portions)
-  claim result.value() == weight_left(catalog, portions, oxide) and result.value() >= 0
-
-  var total = Integer.from_int(0)
-  for portion in portions {
-    ingredient = catalog.ingredients.get(portion.ingredient) else panic("the names were checked")
-    total = total.add(ingredient.oxide_weight(portion.weight, oxide))
-  }
-
-  total
-}
-
-// Returns the moles of each oxide, in the unit that `factors` give.
-internal fn moles_in(
-  catalog: Catalog,
-  portions: [Portion],
-  oxides: OxideList,
-  factors: [Integer],
-) -> List<Integer> {
-  require factors.size == oxides.size
-  proved require is_known(catalog, portions)
-  claim result.size == oxides.size
-  claim every i, moles in result {
-    moles.value() == weight_left(catalog, portions, oxides[i].key) * factors[i].value()
-      and weight_left(catalog, portions, oxides[i].key) >= 0
-  }
-
-  List.filled_by(oxides.size, i => oxide_weight(catalog, portions, oxides[i].key).mul(factors[i]))
-}
-
-internal spec fn flux_moles(oxides: OxideList, moles: [Integer], count: Int) -> Int {
-  require count <= oxides.size == moles.size
-
-  range_list(0, count).sum(i => if oxides[i].value.is_flux { moles[i].value() } else { 0 })
-}
-
-internal fn total_flux(oxides: OxideList, moles: [Integer]) -> Integer {
-  require moles.size == oxides.size
-  proved require every count in moles { count.value() >= 0 }
-  claim result.value() == flux_moles(oxides, moles, oxides.size) and result.value() >= 0
-  claim (result.value() > 0)
-    == any i, oxide in oxides { oxide.value.is_flux and moles[i].value() > 0 }
-
-  var total = Integer.from_int(0)
-  for at, oxide in oxides {
-    invariant total.value() == flux_moles(oxides, moles, at) and total.value() >= 0
-    invariant (total.value() > 0)
-      == any i in 0..at { oxides[i].value.is_flux and moles[i].value() > 0 }
-
-    if oxide.value.is_flux { total = total.add(moles[at]) }
-  }
-
-  total
 }
 
 fn per_mole_of_flux(oxides: OxideList, moles: [Integer], flux: Integer) -> List<Amount> {

@@ -5,13 +5,13 @@ pub module
 import big { Integer }
 import ./catalog { Catalog, Number }
 import ./changes { Change }
-import ./closest { Yield, is_closest, mixed_flux }
+import ./closest { is_closest, mixed_flux }
 import ./doses { Dose, exact_weight }
 import ./doubts { Doubt }
 import ./fraction { Fraction, Places }
 import ./glaze { Recipe, Refusal }
-import ./moles { mole_scale, moles_per_weight }
-import ./portions { Portion, is_known, is_used, sample, weight_left }
+import ./moles { content_of, values, yield_of }
+import ./portions { Portion, is_known, is_used, sample }
 
 const max_listed = 16
 
@@ -188,13 +188,13 @@ pub fn exact_weights(catalog: Catalog, base: [Portion], names: [Text]) -> List<F
   if sources.all(source => source.flux.is_zero()) { fail SwapRefusal.no_flux_listed }
 
   weights = closest.mix(sources, target)
-  flux = closest.total_flux(sources, weights)
+  flux = closest.flux_of_mix(sources, weights)
   scaled = weights.map(weight => Fraction(weight.mul(target.flux), flux))
   prove closest.contents(sources) == supplies
   proof closest.scale_is_free(
     supplies,
     goal,
-    closest.values(weights),
+    values(weights),
     scaled.map(weight => weight.numerator.value()),
     goal.flux,
   )
@@ -206,18 +206,7 @@ pub spec fn is_weighed(ingredient: Str, base: [Portion]) -> Bool {
   any portion in base { portion.ingredient == ingredient and portion.weight > 0 }
 }
 
-pub type Content = closest.Content
-
-// The moles of each oxide that the portions leave, and their flux, in a unit that the catalog sets.
-pub spec fn content_of(catalog: Catalog, portions: [Portion]) -> Content {
-  oxides = catalog.oxides.entry_list()
-  moles = oxides.map(
-    oxide => weight_left(catalog, portions, oxide.key) * mole_scale(oxides)
-      / oxide.value.molar_mass.units
-  )
-  flux = range_list(0, oxides.size).sum(i => if oxides[i].value.is_flux { moles[i] } else { 0 })
-  Content { moles, flux }
-}
+pub type Content = moles.Content
 
 // The base has each name whose weight doesn't round to 0, in order, with that weight rounded once.
 pub spec fn is_rounded_from(
@@ -293,19 +282,4 @@ fn rounded_units(weight: Fraction, places: Places) -> Integer {
 
   digits = min(places, Number.places)
   weight.nearest(10.pow(digits)).mul_int(10.pow(Number.places - digits))
-}
-
-fn yield_of(catalog: Catalog, portions: [Portion]) -> Yield {
-  proved require is_known(catalog, portions)
-  claim result.content() == content_of(catalog, portions) and result.flux.value() >= 0
-
-  oxides = catalog.oxides.entry_list()
-  moles = glaze.moles_in(catalog, portions, oxides, moles_per_weight(oxides))
-  prove every i, count in moles {
-    count.value() * oxides[i].value.molar_mass.units
-      == weight_left(catalog, portions, oxides[i].key) * mole_scale(oxides)
-  }
-
-  prove every i, count in moles { count.value() == content_of(catalog, portions).moles[i] }
-  Yield { moles, flux: glaze.total_flux(oxides, moles) }
 }
