@@ -7,12 +7,15 @@ import big { Integer }
 import ./catalog { Catalog }
 import ./doses { Dose, exact_weight, samples }
 import ./fraction { Fraction }
-import ./moles { OxideList, Yield, mole_scale, moles_in, yield_of }
-import ./portions { is_known, is_used, sample, total_weight, weight_left }
+import ./moles { OxideList, mole_scale, moles_in }
+import ./portions { is_known, sample, total_weight, weight_left }
+import ./refusals { checked_yield, has_flux, has_stray_line, names_a_stray_line, names_an_unknown }
 
 part proofs/glaze
 
+// These are declared elsewhere, and named here so that a caller needs only this module.
 pub type Portion = portions.Portion
+pub type Refusal = refusals.Refusal
 
 // Additions, such as colorants, are kept apart from the base.
 pub data Recipe { base: List<Portion>, additions: List<Dose> = [] }
@@ -25,25 +28,6 @@ pub data Amount { oxide: Text, is_flux: Bool, moles: Fraction }
 pub data Addition { dose: Dose, weight: Fraction, amounts: List<Amount> }
 
 pub data Conversion { formula: List<Amount>, additions: List<Addition> }
-
-pub type Refusal =
-  | unknown_ingredient(ingredient: Text)
-  | unknown_oxide(ingredient: Text, oxide: Text)
-  | no_flux
-  | stray_line(ingredient: Text, listed: Text)
-
-pub Refusal is Shown {
-  fn text(self) -> Text {
-    match self {
-      :unknown_ingredient(ingredient) => "unknown ingredient \"{ingredient}\""
-      :unknown_oxide(ingredient, oxide) =>
-        "\"{ingredient}\" lists the oxide \"{oxide}\", which has no molar mass"
-      :no_flux => "the base recipe has no flux, so it can't be scaled to one mole of flux"
-      :stray_line(ingredient, listed) =>
-        "\"{ingredient}\" lists the ingredient \"{listed}\" as an oxide, so a title may be missing"
-    }
-  }
-}
 
 // Returns the base's unity formula, and beside it what each addition brings.
 pub fn convert(catalog: Catalog, recipe: Recipe) -> Conversion fails Refusal {
@@ -79,9 +63,7 @@ pub fn convert(catalog: Catalog, recipe: Recipe) -> Conversion fails Refusal {
     }
   }
 
-  fired = base_yield(catalog, recipe.base)
-  check_known(catalog, recipe.additions.map(dose => sample(dose.ingredient)))
-  check_analyses(catalog)
+  fired = checked_yield(catalog, recipe.base, recipe.additions)
   formula = per_mole_of_flux(catalog.oxides.entry_list(), fired.moles, fired.flux)
   base_total = portions.weigh(recipe.base)
   additions = recipe.additions.map(dose => {
@@ -204,54 +186,8 @@ pub fn unity_formula(catalog: Catalog, base: [Portion]) -> List<Amount> fails Re
   claim if succeeds { fluxes_total_one(result) }
   claim if succeeds { is_in_proportion(catalog, base, result) }
 
-  fired = base_yield(catalog, base)
-  check_analyses(catalog)
+  fired = checked_yield(catalog, base, [])
   per_mole_of_flux(catalog.oxides.entry_list(), fired.moles, fired.flux)
-}
-
-// Leaves stray lines to the caller, since `convert` has to refuse an unknown addition first.
-fn base_yield(catalog: Catalog, base: [Portion]) -> Yield {
-  check_known(catalog, base)
-  fired = yield_of(catalog, base)
-  if fired.flux.is_zero() { fail Refusal.no_flux }
-  fired
-}
-
-// The refusal names something that these portions really use, and that the catalog really lacks.
-pub spec fn names_an_unknown(refusal: Refusal, catalog: Catalog, portions: [Portion]) -> Bool {
-  match refusal {
-    :unknown_ingredient(name) => is_used(name, portions) and not catalog.ingredients.has(name)
-    :unknown_oxide(name, oxide) => is_used(name, portions)
-      and catalog.ingredients.get(name) is some(ingredient)
-      and ingredient.percentages.has(oxide)
-      and not catalog.oxides.has(oxide)
-    :no_flux | :stray_line(_, _) => false
-  }
-}
-
-// Some analysis lists an ingredient that isn't an oxide. That's where a line of a recipe ends up,
-// if the title above it is lost.
-pub spec fn has_stray_line(catalog: Catalog) -> Bool {
-  any entry in catalog.ingredients.entry_list() {
-    any name in entry.value.percentages.keys() { is_only_an_ingredient(catalog, name) }
-  }
-}
-
-pub spec fn names_a_stray_line(refusal: Refusal, catalog: Catalog) -> Bool {
-  refusal is :stray_line(name, listed)
-    and catalog.ingredients.get(name) is some(ingredient)
-    and ingredient.percentages.has(listed)
-    and is_only_an_ingredient(catalog, listed)
-}
-
-pub spec fn is_only_an_ingredient(catalog: Catalog, name: Str) -> Bool {
-  catalog.ingredients.has(name) and not catalog.oxides.has(name)
-}
-
-pub spec fn has_flux(catalog: Catalog, base: [Portion]) -> Bool {
-  any oxide in catalog.oxides.entry_list() {
-    oxide.value.is_flux and weight_left(catalog, base, oxide.key) > 0
-  }
 }
 
 // The amounts share a denominator, and the numerators of the fluxes add up to it.
@@ -296,33 +232,6 @@ fn addition_of(catalog: Catalog, dose: Dose, weight: Fraction, flux: Integer) ->
   in_sample = moles_in(catalog, [sample(dose.ingredient)], oxides)
   moles = in_sample.map(count => count.mul(weight.numerator))
   Addition { dose, weight, amounts: per_mole_of_flux(oxides, moles, flux.mul(weight.denominator)) }
-}
-
-internal fn check_known(catalog: Catalog, portions: [Portion]) {
-  claim succeeds == is_known(catalog, portions)
-  claim if fails refusal { names_an_unknown(refusal, catalog, portions) }
-
-  for portion in portions {
-    ingredient = catalog.ingredients.get(portion.ingredient)
-      else fail Refusal.unknown_ingredient(portion.ingredient)
-    for oxide, _ in ingredient.percentages {
-      if not catalog.oxides.has(oxide) { fail Refusal.unknown_oxide(portion.ingredient, oxide) }
-    }
-  }
-}
-
-// Refuses the first stray line in the catalog, whether or not a recipe uses that analysis.
-internal fn check_analyses(catalog: Catalog) {
-  claim fails == has_stray_line(catalog)
-  claim if fails refusal { names_a_stray_line(refusal, catalog) }
-
-  for name, ingredient in catalog.ingredients {
-    for listed, _ in ingredient.percentages {
-      if catalog.ingredients.has(listed) and not catalog.oxides.has(listed) {
-        fail Refusal.stray_line(name, listed)
-      }
-    }
-  }
 }
 
 fn per_mole_of_flux(oxides: OxideList, moles: [Integer], flux: Integer) -> List<Amount> {

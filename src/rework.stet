@@ -9,9 +9,10 @@ import ./closest { is_closest, mixed_flux }
 import ./doses { Dose, exact_weight }
 import ./doubts { Doubt }
 import ./fraction { Fraction, Places }
-import ./glaze { Recipe, Refusal }
+import ./glaze { Recipe }
 import ./moles { content_of, values, yield_of }
 import ./portions { Portion, is_known, is_used, sample }
+import ./refusals { Refusal, check_known, checked_yield, has_stray_line }
 
 const max_listed = 16
 
@@ -56,7 +57,7 @@ pub SwapRefusal is Shown {
 // additions keep their weights, which a percentage wouldn't if it were just copied.
 pub fn apply(catalog: Catalog, recipe: Recipe, swap: Swap, places: Places) -> Reworked
     fails Refusal | SwapRefusal {
-  claim if succeeds { not glaze.has_stray_line(catalog) }
+  claim if succeeds { not has_stray_line(catalog) }
   claim if succeeds { keeps_additions(recipe, result.recipe) }
   claim if succeeds {
     choices(recipe.base, swap) returns listed
@@ -167,7 +168,7 @@ pub fn exact_weights(catalog: Catalog, base: [Portion], names: [Text]) -> List<F
   claim succeeds
     == (is_known(catalog, base)
       and goal.flux > 0
-      and not glaze.has_stray_line(catalog)
+      and not has_stray_line(catalog)
       and (every name in names { is_known(catalog, [Portion { ingredient: name, weight: 1 }]) })
       and names.size <= 16
       and any supply in supplies { supply.flux > 0 })
@@ -178,11 +179,8 @@ pub fn exact_weights(catalog: Catalog, base: [Portion], names: [Text]) -> List<F
     }
   }
 
-  glaze.check_known(catalog, base)
-  target = yield_of(catalog, base)
-  if target.flux.is_zero() { fail Refusal.no_flux }
-  glaze.check_analyses(catalog)
-  glaze.check_known(catalog, names.map(name => sample(name)))
+  target = checked_yield(catalog, base, [])
+  check_known(catalog, names.map(name => sample(name)))
   if names.size > max_listed { fail SwapRefusal.too_many(names.size) }
   sources = names.map(name => yield_of(catalog, [sample(name)]))
   if sources.all(source => source.flux.is_zero()) { fail SwapRefusal.no_flux_listed }
