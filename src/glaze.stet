@@ -9,7 +9,7 @@ import ./doses { Dose, exact_weight, samples }
 import ./fraction { Fraction }
 import ./moles { OxideList, mole_scale, moles_in }
 import ./portions { is_known, sample, total_weight, weight_left }
-import ./refusals { checked_yield, has_flux, has_stray_line, names_a_stray_line, names_an_unknown }
+import ./refusals { checked_yield, has_flux, has_lost_title, names_a_lost_title, names_an_unknown }
 
 part proofs/glaze
 
@@ -36,10 +36,10 @@ pub fn convert(catalog: Catalog, recipe: Recipe) -> Conversion fails Refusal {
     == (is_known(catalog, recipe.base)
       and has_flux(catalog, recipe.base)
       and is_known(catalog, samples(recipe.additions))
-      and not has_stray_line(catalog))
+      and not has_lost_title(catalog))
 
   // The reason is a true one. An addition is blamed only if nothing is wrong with the base, and a
-  // stray line only if nothing is wrong with either.
+  // lost title only if nothing is wrong with either.
   claim if fails refusal {
     if not is_known(catalog, recipe.base) {
       names_an_unknown(refusal, catalog, recipe.base)
@@ -48,7 +48,7 @@ pub fn convert(catalog: Catalog, recipe: Recipe) -> Conversion fails Refusal {
     } else if not is_known(catalog, samples(recipe.additions)) {
       names_an_unknown(refusal, catalog, samples(recipe.additions))
     } else {
-      names_a_stray_line(refusal, catalog)
+      names_a_lost_title(refusal, catalog)
     }
   }
 
@@ -173,14 +173,14 @@ pub spec fn has_same_moles(one: [Amount], other: [Amount]) -> Bool {
 pub fn unity_formula(catalog: Catalog, base: [Portion]) -> List<Amount> fails Refusal {
   claim never panics except ["deep recursion"]
   claim succeeds
-    == (is_known(catalog, base) and has_flux(catalog, base) and not has_stray_line(catalog))
+    == (is_known(catalog, base) and has_flux(catalog, base) and not has_lost_title(catalog))
   claim if is_known(catalog, base) and not has_flux(catalog, base) { fails Refusal.no_flux }
   claim if not is_known(catalog, base) {
     fails refusal and names_an_unknown(refusal, catalog, base)
   }
 
-  claim if is_known(catalog, base) and has_flux(catalog, base) and has_stray_line(catalog) {
-    fails refusal and names_a_stray_line(refusal, catalog)
+  claim if is_known(catalog, base) and has_flux(catalog, base) and has_lost_title(catalog) {
+    fails refusal and names_a_lost_title(refusal, catalog)
   }
 
   claim if succeeds { fluxes_total_one(result) }

@@ -115,31 +115,31 @@ test "what's wrong with the base is the reason given, whatever is wrong with the
 }
 
 // Adds two analyses that list other ingredients as oxides.
-fn studio_with_stray_lines() -> Catalog {
+fn studio_with_lost_titles() -> Catalog {
   var catalog = studio()
   catalog.ingredients["zinc"] = ingredient(:raw, 0, [("ZnO", 100), ("tin", 0), ("gum", 1)])
   catalog.ingredients["tin"] = ingredient(:raw, 0, [("silica", 4)])
   catalog
 }
 
-test "the first stray line is refused, even if it's 0 or its ingredient comes later" {
-  catalog = studio_with_stray_lines()
+test "the first line under a lost title is refused, even if it's 0 or is defined later" {
+  catalog = studio_with_lost_titles()
   base = base_of([("whiting", 1)])
-  expect convert(catalog, Recipe { base }) fails :stray_line("zinc", "tin")
-  expect unity_formula(catalog, base) fails :stray_line("zinc", "tin")
+  expect convert(catalog, Recipe { base }) fails :lost_title("zinc", "tin")
+  expect unity_formula(catalog, base) fails :lost_title("zinc", "tin")
 }
 
 test "an analysis that lists its own name needs a molar mass for it, even if it's unused" {
   var catalog = studio()
   base = base_of([("whiting", 1)])
   catalog.ingredients["ZnO"] = ingredient(:raw, 0, [("ZnO", 100)])
-  expect unity_formula(catalog, base) fails :stray_line("ZnO", "ZnO")
+  expect unity_formula(catalog, base) fails :lost_title("ZnO", "ZnO")
   catalog.oxides["ZnO"] = Oxide { molar_mass: 81, is_flux: true }
   expect unity_formula(catalog, base) succeeds
 }
 
-test "a stray line is the reason given only if the recipe has nothing else wrong" {
-  catalog = studio_with_stray_lines()
+test "a lost title is the reason given only if the recipe has nothing else wrong" {
+  catalog = studio_with_lost_titles()
   expect convert(catalog, Recipe { base: base_of([("silica", 1)]) }) fails :no_flux
   expect convert(catalog, Recipe { base: base_of([("tin", 1)]) }) fails :unknown_oxide(
     "tin",

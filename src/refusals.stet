@@ -11,7 +11,7 @@ pub type Refusal =
   | unknown_ingredient(ingredient: Text)
   | unknown_oxide(ingredient: Text, oxide: Text)
   | no_flux
-  | stray_line(ingredient: Text, listed: Text)
+  | lost_title(ingredient: Text, listed: Text)
 
 pub Refusal is Shown {
   fn text(self) -> Text {
@@ -20,7 +20,7 @@ pub Refusal is Shown {
       :unknown_oxide(ingredient, oxide) =>
         "\"{ingredient}\" lists the oxide \"{oxide}\", which has no molar mass"
       :no_flux => "the base recipe has no flux, so it can't be scaled to one mole of flux"
-      :stray_line(ingredient, listed) =>
+      :lost_title(ingredient, listed) =>
         "\"{ingredient}\" lists the ingredient \"{listed}\" as an oxide, so a title may be missing"
     }
   }
@@ -33,7 +33,7 @@ internal fn checked_yield(catalog: Catalog, base: [Portion], additions: [Dose]) 
   fired = yield_of(catalog, base)
   if fired.flux.is_zero() { fail Refusal.no_flux }
   check_known(catalog, additions.map(dose => sample(dose.ingredient)))
-  check_analyses(catalog)
+  check_no_lost_title(catalog)
   fired
 }
 
@@ -50,15 +50,16 @@ internal fn check_known(catalog: Catalog, portions: [Portion]) {
   }
 }
 
-// Refuses the first stray line in the catalog, whether or not a recipe uses that analysis.
-fn check_analyses(catalog: Catalog) {
-  claim fails == has_stray_line(catalog)
-  claim if fails refusal { names_a_stray_line(refusal, catalog) }
+// If a title is lost, the recipe's lines below it end up in the analysis above. This refuses the
+// first such line in the catalog, whether or not a recipe uses that analysis.
+fn check_no_lost_title(catalog: Catalog) {
+  claim fails == has_lost_title(catalog)
+  claim if fails refusal { names_a_lost_title(refusal, catalog) }
 
   for name, ingredient in catalog.ingredients {
     for listed, _ in ingredient.percentages {
       if catalog.ingredients.has(listed) and not catalog.oxides.has(listed) {
-        fail Refusal.stray_line(name, listed)
+        fail Refusal.lost_title(name, listed)
       }
     }
   }
@@ -72,20 +73,19 @@ pub spec fn names_an_unknown(refusal: Refusal, catalog: Catalog, portions: [Port
       and catalog.ingredients.get(name) is some(ingredient)
       and ingredient.percentages.has(oxide)
       and not catalog.oxides.has(oxide)
-    :no_flux | :stray_line(_, _) => false
+    :no_flux | :lost_title(_, _) => false
   }
 }
 
-// Some analysis lists an ingredient that isn't an oxide. That's where a line of a recipe ends up,
-// if the title above it is lost.
-pub spec fn has_stray_line(catalog: Catalog) -> Bool {
+// Some analysis lists an ingredient that isn't an oxide.
+pub spec fn has_lost_title(catalog: Catalog) -> Bool {
   any entry in catalog.ingredients.entry_list() {
     any name in entry.value.percentages.keys() { is_only_an_ingredient(catalog, name) }
   }
 }
 
-pub spec fn names_a_stray_line(refusal: Refusal, catalog: Catalog) -> Bool {
-  refusal is :stray_line(name, listed)
+pub spec fn names_a_lost_title(refusal: Refusal, catalog: Catalog) -> Bool {
+  refusal is :lost_title(name, listed)
     and catalog.ingredients.get(name) is some(ingredient)
     and ingredient.percentages.has(listed)
     and is_only_an_ingredient(catalog, listed)

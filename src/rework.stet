@@ -12,7 +12,7 @@ import ./fraction { Fraction, Places }
 import ./glaze { Recipe }
 import ./moles { content_of, values, yield_of }
 import ./portions { Portion, is_known, is_used, sample }
-import ./refusals { Refusal, check_known, checked_yield, has_stray_line }
+import ./refusals { Refusal, check_known, checked_yield, has_lost_title }
 
 const max_listed = 16
 
@@ -57,7 +57,7 @@ pub SwapRefusal is Shown {
 // additions keep their weights, which a percentage wouldn't if it were just copied.
 pub fn apply(catalog: Catalog, recipe: Recipe, swap: Swap, places: Places) -> Reworked
     fails Refusal | SwapRefusal {
-  claim if succeeds { not has_stray_line(catalog) }
+  claim if succeeds { not has_lost_title(catalog) }
   claim if succeeds { keeps_additions(recipe, result.recipe) }
   claim if succeeds {
     choices(recipe.base, swap) returns listed
@@ -168,7 +168,7 @@ pub fn exact_weights(catalog: Catalog, base: [Portion], names: [Text]) -> List<F
   claim succeeds
     == (is_known(catalog, base)
       and goal.flux > 0
-      and not has_stray_line(catalog)
+      and not has_lost_title(catalog)
       and (every name in names { is_known(catalog, [Portion { ingredient: name, weight: 1 }]) })
       and names.size <= 16
       and any supply in supplies { supply.flux > 0 })

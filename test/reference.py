@@ -49,7 +49,7 @@ def with_unknown_names(glaze):
     return glaze._replace(oxides=some_of(glaze.oxides), ingredients=some_of(glaze.ingredients))
 
 
-def with_stray_lines(glaze):
+def with_lost_titles(glaze):
     """Returns the glaze with some ingredients' names among the oxides of its analyses."""
     names = list(glaze.ingredients)
     ingredients = dict(glaze.ingredients)
@@ -210,7 +210,7 @@ def expected_lines(glaze, places):
         for listed in ingredient.percentages:
             if listed in glaze.ingredients and listed not in glaze.oxides:
                 message = f'"{name}" lists the ingredient "{listed}" as an oxide'
-                raise Refusal("stray line", f"{message}, so a title may be missing")
+                raise Refusal("lost title", f"{message}, so a title may be missing")
 
     def table(totals):
         rows = [
@@ -277,8 +277,8 @@ if __name__ == "__main__":
     outcomes = Counter(check(with_unknown_names(make_glaze(4, 5, 2, 3)), 3) for _ in range(900))
     assert len(outcomes) == 6 and min(outcomes.values()) >= 5, f"an outcome is hardly tried: {outcomes}"
 
-    outcomes = Counter(check(with_stray_lines(make_glaze(4, 5, 2, 1)), 3) for _ in range(200))
-    assert len(outcomes) == 5 and outcomes["stray line"] >= 20, f"an outcome is hardly tried: {outcomes}"
+    outcomes = Counter(check(with_lost_titles(make_glaze(4, 5, 2, 1)), 3) for _ in range(200))
+    assert len(outcomes) == 5 and outcomes["lost title"] >= 20, f"an outcome is hardly tried: {outcomes}"
 
     # Far more than any studio has.
     assert check(make_glaze(200, 5000, 20_000, 200), 18) == "converted"
