@@ -1,13 +1,36 @@
 // Finds the mix of some ingredients whose unity formula is closest to a target.
 import big { Integer }
+import ./fraction { Fraction }
 import ./least_squares { in_lowest_terms }
 import ./moles { Content, Yield, values }
 
 part proofs/closest
 
+// Returns the weight of each source in the closest mix that has as much flux as the target.
+internal fn weights_for(sources: [Yield], target: Yield) -> List<Fraction> {
+  proved require target.flux.value() > 0
+  spec numerators = result.map(weight => weight.numerator.value())
+  claim is_closest(contents(sources), target.content(), numerators)
+  claim every weight in result {
+    weight.denominator.value() * target.flux.value() == mixed_flux(contents(sources), numerators)
+  }
+
+  weights = mix(sources, target)
+  flux = flux_of_mix(sources, weights)
+  scaled = weights.map(weight => Fraction(weight.mul(target.flux), flux))
+  proof scale_is_free(
+    contents(sources),
+    target.content(),
+    values(weights),
+    scaled.map(weight => weight.numerator.value()),
+    target.flux.value(),
+  )
+  scaled
+}
+
 // Returns a weight for each source, on no particular scale. A source is what one unit of weight
 // yields. Among equally close mixes, it's the one with the least of the last source, and so on.
-internal fn mix(sources: [Yield], target: Yield) -> List<Integer> {
+fn mix(sources: [Yield], target: Yield) -> List<Integer> {
   claim is_closest(contents(sources), target.content(), values(result))
 
   // Every oxide in the catalog, used or not, adds a common factor that would slow the solver down.
@@ -111,7 +134,7 @@ fn blend(sources: [Yield], weights: [Integer], oxide_count: Size) -> Yield {
   }
 }
 
-internal fn flux_of_mix(sources: [Yield], weights: [Integer]) -> Integer {
+fn flux_of_mix(sources: [Yield], weights: [Integer]) -> Integer {
   require weights.size == sources.size
   claim result.value() == mixed_flux(contents(sources), values(weights))
 

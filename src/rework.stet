@@ -10,7 +10,7 @@ import ./doses { Dose, exact_weight }
 import ./doubts { Doubt }
 import ./fraction { Fraction, Places }
 import ./glaze { Recipe }
-import ./moles { content_of, values, yield_of }
+import ./moles { Yield, content_of, yield_of }
 import ./portions { Portion, is_known, is_used, sample }
 import ./refusals { Refusal, check_known, checked_yield, has_lost_title }
 
@@ -180,23 +180,16 @@ pub fn exact_weights(catalog: Catalog, base: [Portion], names: [Text]) -> List<F
   }
 
   target = checked_yield(catalog, base, [])
+  closest.weights_for(checked_sources(catalog, names), target)
+}
+
+// Returns what a weight of 1 of each listed ingredient leaves, or fails if the list is refused.
+fn checked_sources(catalog: Catalog, names: [Text]) -> List<Yield> {
   check_known(catalog, names.map(name => sample(name)))
   if names.size > max_listed { fail SwapRefusal.too_many(names.size) }
   sources = names.map(name => yield_of(catalog, [sample(name)]))
   if sources.all(source => source.flux.is_zero()) { fail SwapRefusal.no_flux_listed }
-
-  weights = closest.mix(sources, target)
-  flux = closest.flux_of_mix(sources, weights)
-  scaled = weights.map(weight => Fraction(weight.mul(target.flux), flux))
-  prove closest.contents(sources) == supplies
-  proof closest.scale_is_free(
-    supplies,
-    goal,
-    values(weights),
-    scaled.map(weight => weight.numerator.value()),
-    goal.flux,
-  )
-  scaled
+  sources
 }
 
 // No weight is below 0, so this says that the ingredient's lines total more than 0.
@@ -241,7 +234,8 @@ fn kept_additions(recipe: Recipe, new_base: [Portion]) -> List<Dose> {
   })
 }
 
-// Returns each name with its weight rounded, and leaves out those that are then 0.
+// Returns each name with its weight rounded, and leaves out those that are then 0. Fails if those
+// that are left have no flux, or else if a weight is too large for a recipe file.
 fn rounded_base(
   catalog: Catalog,
   names: [Text],

@@ -182,7 +182,7 @@ proof fn one_square(a: Int, b: Int, x: Int, y: Int) {
 }
 
 // A larger batch of the closest mix is still the closest.
-internal proof fn scale_is_free(
+proof fn scale_is_free(
   sources: [Content],
   target: Content,
   weights: [Int],
