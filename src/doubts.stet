@@ -39,10 +39,13 @@ pub fn find(catalog: Catalog, recipe: Recipe) -> List<Doubt> {
       and doubt.total.units == accounted_for(ingredient)
   }
 
-  used = Set.of(
-    recipe.base.map(portion => portion.ingredient) + recipe.additions.map(dose => dose.ingredient)
-  )
-  prove every name: Text { used.has(name) == is_in_recipe(name, recipe) }
+  about(catalog, recipe.ingredient_names())
+}
+
+// Returns a doubt for each of these ingredients whose analysis is far from 100%, in the catalog's
+// order.
+internal fn about(catalog: Catalog, names: [Text]) -> List<Doubt> {
+  used = Set.of(names)
   var doubts = List<Doubt>()
   for name, ingredient in catalog.ingredients {
     total = analysis_total(ingredient)

@@ -20,6 +20,11 @@ pub type Refusal = refusals.Refusal
 // Additions, such as colorants, are kept apart from the base.
 pub data Recipe { base: List<Portion>, additions: List<Dose> = [] }
 
+// Returns the name on each line of the base, and then of the additions.
+internal fn Recipe.ingredient_names(self) -> List<Text> {
+  @base.map(portion => portion.ingredient) + @additions.map(dose => dose.ingredient)
+}
+
 // How many moles of an oxide there are for each mole of flux in the base.
 pub data Amount { oxide: Text, is_flux: Bool, moles: Fraction }
 

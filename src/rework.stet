@@ -92,13 +92,12 @@ pub fn apply(catalog: Catalog, recipe: Recipe, swap: Swap, places: Places) -> Re
   before = glaze.convert(catalog, recipe).formula
   names = choices(recipe.base, swap)
   base = rounded_base(catalog, names, exact_weights(catalog, recipe.base, names), places)
+
+  // An analysis on the list is doubted even if it isn't chosen, since its mistake may be why.
   Reworked {
     recipe: Recipe { base, additions: kept_additions(recipe, base) },
     changes: changes.between(before, glaze.unity_formula(catalog, base)),
-    doubts: doubts.find(catalog, Recipe {
-      ..recipe,
-      base: recipe.base + names.map(name => sample(name)),
-    }),
+    doubts: doubts.about(catalog, recipe.ingredient_names() + names),
     dropped: dropped_names(names, recipe.base, base),
   }
 }
