@@ -26,6 +26,14 @@ pub data Catalog { oxides: Map<Text, Oxide>, ingredients: Map<Text, Ingredient> 
 
 const whole: Percent = 100
 
+// Writes a number with no more decimals than it needs.
+internal fn short_text(number: Number) -> Text { number.text().without_trailing_zeros() }
+
+// Puts items about oxides in the order that potters list them: the fluxes, and then the others.
+internal fn fluxes_first<T: Copy>(items: [T], is_flux: pure fn(T) -> Bool) -> List<T> {
+  items.filter(item => is_flux(item)) + items.filter(item => not is_flux(item))
+}
+
 // The weight of an oxide that `weight` of a raw ingredient leaves after firing. It's the product
 // of three Numbers, so it counts units of 10^-31, and nothing has to be rounded.
 pub spec fn oxide_left(ingredient: Ingredient, weight: Weight, oxide: Str) -> Int {

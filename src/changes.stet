@@ -3,6 +3,7 @@
 pub module
 
 import big { Integer }
+import ./catalog { fluxes_first }
 import ./fraction { Fraction, Places }
 import ./glaze { Amount }
 
@@ -25,7 +26,7 @@ internal fn between(before: [Amount], after: [Amount]) -> List<Change> {
   })
 
   present = all.filter(change => not (change.before.is_zero() and change.after.is_zero()))
-  present.filter(change => change.is_flux) + present.filter(change => not change.is_flux)
+  fluxes_first(present, change => change.is_flux)
 }
 
 // Each change is an oxide's true amounts, and no oxide that's in either formula is missing.

@@ -5,7 +5,7 @@
 
 pub module
 
-import ./catalog { Basis, Catalog, Ingredient, Number }
+import ./catalog { Basis, Catalog, Ingredient, Number, short_text }
 import ./glaze { Recipe }
 import ./portions { is_used }
 
@@ -21,7 +21,7 @@ pub Doubt is Shown {
       :fired => "fired percentages"
     }
 
-    total = @total.text().without_trailing_zeros()
+    total = short_text(@total)
     "the {parts} of \"{@ingredient}\" total {total}%, so check them and its basis"
   }
 }

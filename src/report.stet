@@ -4,7 +4,7 @@ pub module
 
 import printf
 import unicode
-import ./catalog { Number }
+import ./catalog { Number, fluxes_first, short_text }
 import ./changes { Change }
 import ./doses { Dose }
 import ./fraction { Places }
@@ -36,21 +36,22 @@ fn heading(addition: Addition) -> Text {
   "Addition: {name} ({quantity}), in moles per mole of base flux"
 }
 
-fn short_text(number: Number) -> Text { number.text().without_trailing_zeros() }
-
 // Lists the fluxes first. An oxide is left out only if there's none at all, so a trace that rounds
 // to zero still has its line.
 fn amounts_table(amounts: [Amount], places: Places) -> Text {
   present = amounts.filter(amount => not amount.moles.is_zero())
   if present.is_empty() { return "  no oxides\n" }
-  rows = present.sorted_by(amount => not amount.is_flux).map(amount => row(amount, places))
+  rows = fluxes_first(present, amount => amount.is_flux).map(amount => amount_row(amount, places))
   unicode.format_table(rows, [:left, :left, :right])
 }
 
-fn row(amount: Amount, places: Places) -> List<Text> {
+fn amount_row(amount: Amount, places: Places) -> List<Text> {
   // The empty cell indents the row.
-  var cells: List<Text> = ["", amount.oxide, amount.moles.to_fixed(places)]
-  if amount.is_flux { cells.push("flux") }
+  with_flux_mark(["", amount.oxide, amount.moles.to_fixed(places)], amount.is_flux)
+}
+
+fn with_flux_mark(take cells: List<Text>, is_flux: Bool) -> List<Text> {
+  if is_flux { cells.push("flux") }
   cells
 }
 
@@ -111,13 +112,12 @@ fn line(name: Str, value: Str) -> Text {
 }
 
 fn change_row(change: Change, places: Places) -> List<Text> {
-  var cells: List<Text> = [
+  cells: List<Text> = [
     "# ",
     change.oxide,
     change.before.to_fixed(places),
     change.after.to_fixed(places),
     change.to_fixed(places),
   ]
-  if change.is_flux { cells.push("flux") }
-  cells
+  with_flux_mark(cells, change.is_flux)
 }

@@ -1,3 +1,4 @@
+import ./catalog { short_text }
 import ./recipe_file { RecipeFile }
 
 const materials: Str = embed "../examples/materials.glaze"
@@ -28,7 +29,7 @@ fn reworked(recipe: Str, swap: Swap, places: Places = 3) -> Reworked {
 
 fn base_after(base: Str, swap: Swap, places: Places = 3) -> Text {
   reworked(base, swap, places).recipe.base
-    .map(portion => "{portion.ingredient} {portion.weight.text().without_trailing_zeros()}")
+    .map(portion => "{portion.ingredient} {short_text(portion.weight)}")
     .join(", ")
 }
 
