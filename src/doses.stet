@@ -39,6 +39,8 @@ internal fn Quantity.weight_in(self, base_total: Integer) -> Fraction {
 // Returns a quantity that weighs just as much in a new base as this one does in the old, or none if
 // a recipe can't give one. It's a weight wherever it can be. The totals are in billionths.
 internal fn Quantity.carried_over(self, old_total: Integer, new_total: Integer) -> Quantity? {
+  proved require old_total.value() >= 0 and new_total.value() >= 0
+
   :percent_of_base(share) = self else return self
   units = old_total.mul_int(share.units)
   if exact_quotient(units, Integer.from_int(whole.units)) is some(weight) { return :weight(weight) }
@@ -46,10 +48,10 @@ internal fn Quantity.carried_over(self, old_total: Integer, new_total: Integer) 
 }
 
 // Returns that many billionths, or none if they aren't a whole number that a recipe can give.
-fn exact_quotient(dividend: Integer, divisor: Integer) -> Weight? {
+fn exact_quotient(dividend: Integer, divisor: Integer) -> Number? {
   division = try dividend.div_rem_floor(divisor)
   if not division.remainder.is_zero() { return none }
-  Weight.of(Number.units(try division.quotient.to_int()))
+  Number.units(try division.quotient.to_int())
 }
 
 pub spec fn samples(doses: [Dose]) -> [Portion] { doses.map(dose => sample(dose.ingredient)) }
