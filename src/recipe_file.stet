@@ -22,8 +22,13 @@ pub FileMistake is Shown {
   fn text(self) -> Text { "{@file}: {@mistake}" }
 }
 
-// Where a [base] title is. A file may be named twice, so its name alone doesn't tell it apart.
-type BaseTitle { file_index: Int, file_name: Str, line: Int }
+// Which file a section is in. A file may be named twice, so its name alone doesn't tell it apart.
+type Origin { index: Int, name: Text }
+
+type BaseTitle { file: Origin, line: Int }
+
+// All that the sections so far have given, and where their one [base] was.
+type Reader { whole: RecipeFile, base_title: BaseTitle? = none }
 
 // Fails with the line of a mistake. Names in the recipe aren't looked up until it's converted.
 pub fn parse(text: Str) -> RecipeFile fails Mistake {
@@ -56,67 +61,76 @@ pub fn parse_all(files: [NamedText]) -> RecipeFile fails FileMistake {
   }
 
   catalog = Catalog { oxides: Map(), ingredients: Map() }
-  var whole = RecipeFile { catalog, recipe: Recipe { base: [] } }
-  var first_base: BaseTitle? = none
+  var reader = Reader { whole: RecipeFile { catalog, recipe: Recipe { base: [] } } }
   for index, file in files {
     invariant every done in files[..index] { sections.split(done.text) returns _ }
-    invariant gives_all(all_sections(files[..index]), whole)
-    invariant base_count(all_sections(files[..index])) == if first_base is none { 0 } else { 1 }
+    invariant has_read(reader, all_sections(files[..index]))
 
-    {
-      found = sections.split(file.text)
-      for at, section in found {
-        invariant gives_all(all_sections(files[..index]) + found[..at], whole)
-        invariant base_count(all_sections(files[..index])) + base_count(found[..at])
-          == if first_base is none { 0 } else { 1 }
-
-        if section.title == "base" {
-          title = BaseTitle { file_index: index, file_name: file.name, line: section.line }
-          if first_base is some(first) { fail second_base(title, first) }
-          first_base = title
-        }
-
-        whole.add(section)
-        prove gives_all(all_sections(files[..index]) + found[..at] + [section], whole)
-        prove all_sections(files[..index]) + found[..at] + [section]
-          == all_sections(files[..index]) + found[..at + 1]
-      }
-    } catch mistake {
+    reader.add_file(Origin { index, name: file.name }, file.text) catch mistake {
       fail FileMistake { file: file.name, mistake }
     }
   }
 
   proof base_is_one_section(all_sections(files))
-  whole
+  reader.whole
 }
 
-fn RecipeFile.add(edit self, section: Section) {
+fn Reader.add_file(edit self, file: Origin, text: Str) {
+  claim if succeeds {
+    sections.split(text) returns found and every earlier: [Section] {
+      if has_read(old self, earlier) { has_read(self, earlier + found) }
+    }
+  }
+
+  found = sections.split(text)
+  for at, section in found {
+    invariant every earlier: [Section] {
+      if has_read(old self, earlier) { has_read(self, earlier + found[..at]) }
+    }
+
+    @add_section(file, section)
+  }
+}
+
+fn Reader.add_section(edit self, file: Origin, section: Section) {
   claim if succeeds {
     every earlier: [Section] {
-      if gives_all(earlier, old self) { gives_all(earlier + [section], self) }
+      if has_read(old self, earlier) { has_read(self, earlier + [section]) }
     }
   }
 
   match section.title {
-    "oxides" => for done, entry in section.entries {
-      invariant every earlier: [Entry] {
-        if gives_oxides(earlier, old @catalog.oxides) {
-          gives_oxides(earlier + section.entries[..done], @catalog.oxides)
-        }
-      }
-
-      if @catalog.oxides.has(entry.name) { fail given_twice(entry.line, entry.name) }
-      @catalog.oxides[entry.name] = read_oxide(entry)
-    }
-    "base" => @recipe.base.append(read_portions(section.entries))
-    "additions" => @recipe.additions.append(read_doses(section.entries))
-    else => {
-      name = ingredient_name(section.title) else fail unknown_title(section.line)
-      if @catalog.ingredients.has(name) { fail given_twice(section.line, name) }
-      check_usable(section.line, name)
-      @catalog.ingredients[name] = read_ingredient(name, section)
-    }
+    "base" => @set_base(file, section)
+    "additions" => @whole.recipe.additions.append(read_doses(section.entries))
+    "oxides" => add_oxides(edit @whole.catalog.oxides, section.entries)
+    else => add_ingredient(edit @whole.catalog.ingredients, section)
   }
+}
+
+// A second base is refused at its title, before any mistake in its lines.
+fn Reader.set_base(edit self, file: Origin, section: Section) {
+  title = BaseTitle { file, line: section.line }
+  if @base_title is some(first) { fail second_base(title, first) }
+  @base_title = title
+  @whole.recipe.base = read_portions(section.entries)
+}
+
+fn add_oxides(edit oxides: Map<Text, Oxide>, entries: [Entry]) {
+  for done, entry in entries {
+    invariant every earlier: [Entry] {
+      if gives_oxides(earlier, old oxides) { gives_oxides(earlier + entries[..done], oxides) }
+    }
+
+    if oxides.has(entry.name) { fail given_twice(entry.line, entry.name) }
+    oxides[entry.name] = read_oxide(entry)
+  }
+}
+
+fn add_ingredient(edit ingredients: Map<Text, Ingredient>, section: Section) {
+  name = ingredient_name(section.title) else fail unknown_title(section.line)
+  if ingredients.has(name) { fail given_twice(section.line, name) }
+  check_usable(section.line, name)
+  ingredients[name] = read_ingredient(name, section)
 }
 
 fn read_oxide(entry: Entry) -> Oxide {
@@ -245,10 +259,10 @@ fn unknown_title(line: Int) -> Mistake {
 }
 
 fn second_base(title: BaseTitle, first: BaseTitle) -> Mistake {
-  reason = if title.file_index == first.file_index {
+  reason = if title.file.index == first.file.index {
     "there's already a [base] at line {first.line}"
   } else {
-    "only one file may have a [base], and {first.file_name} already has one"
+    "only one file may have a [base], and {first.file.name} already has one"
   }
 
   Mistake { line: title.line, reason }
