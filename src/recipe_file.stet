@@ -27,8 +27,12 @@ type Origin { index: Int, name: Text }
 
 type BaseTitle { file: Origin, line: Int }
 
-// All that the sections so far have given, and where their one [base] was.
-type Reader { whole: RecipeFile, base_title: BaseTitle? = none }
+// Gathers sections into one catalog and one recipe.
+type Reader {
+  whole: RecipeFile,
+  base_title: BaseTitle? = none,
+  seen: ProofOnly<[Section]> = proof_only([]),  // The sections so far.
+}
 
 // Fails with the line of a mistake. Names in the recipe aren't looked up until it's converted.
 pub fn parse(text: Str) -> RecipeFile fails Mistake {
@@ -64,7 +68,7 @@ pub fn parse_all(files: [NamedText]) -> RecipeFile fails FileMistake {
   var reader = Reader { whole: RecipeFile { catalog, recipe: Recipe { base: [] } } }
   for index, file in files {
     invariant every done in files[..index] { sections.split(done.text) returns _ }
-    invariant has_read(reader, all_sections(files[..index]))
+    invariant reader.is_faithful() and reader.seen == all_sections(files[..index])
 
     reader.add_file(Origin { index, name: file.name }, file.text) catch mistake {
       fail FileMistake { file: file.name, mistake }
@@ -76,29 +80,22 @@ pub fn parse_all(files: [NamedText]) -> RecipeFile fails FileMistake {
 }
 
 fn Reader.add_file(edit self, file: Origin, text: Str) {
-  claim if succeeds {
-    sections.split(text) returns found and every earlier: [Section] {
-      if has_read(old self, earlier) { has_read(self, earlier + found) }
-    }
-  }
+  proved require @is_faithful()
+  claim if succeeds { @is_faithful() }
 
   found = sections.split(text)
   for at, section in found {
-    invariant every earlier: [Section] {
-      if has_read(old self, earlier) { has_read(self, earlier + found[..at]) }
-    }
+    invariant @is_faithful() and @seen == old @seen + found[..at]
 
     @add_section(file, section)
   }
 }
 
 fn Reader.add_section(edit self, file: Origin, section: Section) {
-  claim if succeeds {
-    every earlier: [Section] {
-      if has_read(old self, earlier) { has_read(self, earlier + [section]) }
-    }
-  }
+  proved require @is_faithful()
+  claim if succeeds { @is_faithful() and @seen == old @seen + [section] }
 
+  @seen = proof_only(@seen + [section])
   match section.title {
     "base" => @set_base(file, section)
     "additions" => @whole.recipe.additions.append(read_doses(section.entries))

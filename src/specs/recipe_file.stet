@@ -11,11 +11,11 @@ pub spec fn all_sections(files: [NamedText]) -> [Section] {
 
 pub spec fn base_count(found: [Section]) -> Int { found.count(section => section.title == "base") }
 
-// The reader has all that these sections give, and knows whether one of them is a [base].
-spec fn has_read(reader: Reader, found: [Section]) -> Bool {
-  gives_all(found, reader.whole)
-    and base_count(found) == (if reader.base_title is none { 0 } else { 1 })
-    and if reader.base_title is none { reader.whole.recipe.base.is_empty() }
+// The reader has all that its sections give, and knows whether one of them is a [base].
+spec fn Reader.is_faithful(self) -> Bool {
+  gives_all(@seen, @whole)
+    and base_count(@seen) == (if @base_title is none { 0 } else { 1 })
+    and if @base_title is none { @whole.recipe.base.is_empty() }
 }
 
 // No line of the recipe is lost, repeated, or moved between the base and the additions. The catalog
