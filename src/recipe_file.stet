@@ -81,7 +81,9 @@ pub fn parse_all(files: [NamedText]) -> RecipeFile fails FileMistake {
 
 fn Reader.add_file(edit self, file: Origin, text: Str) {
   proved require @is_faithful()
-  claim if succeeds { @is_faithful() }
+  claim if succeeds {
+    @is_faithful() and sections.split(text) returns found and @seen == old @seen + found
+  }
 
   found = sections.split(text)
   for at, section in found {
