@@ -80,22 +80,23 @@ pub fn parse_all(files: [NamedText]) -> RecipeFile fails FileMistake {
 }
 
 fn Reader.add_file(edit self, file: Origin, text: Str) {
-  proved require @is_faithful()
+  claim if succeeds and (old self).is_faithful() { @is_faithful() }
   claim if succeeds {
-    @is_faithful() and sections.split(text) returns found and @seen == old @seen + found
+    sections.split(text) returns found and @seen == old @seen + found
   }
 
   found = sections.split(text)
   for at, section in found {
-    invariant @is_faithful() and @seen == old @seen + found[..at]
+    invariant if (old self).is_faithful() { @is_faithful() }
+    invariant @seen == old @seen + found[..at]
 
     @add_section(file, section)
   }
 }
 
 fn Reader.add_section(edit self, file: Origin, section: Section) {
-  proved require @is_faithful()
-  claim if succeeds { @is_faithful() and @seen == old @seen + [section] }
+  claim if succeeds and (old self).is_faithful() { @is_faithful() }
+  claim if succeeds { @seen == old @seen + [section] }
 
   @seen = proof_only(@seen + [section])
   match section.title {

@@ -196,8 +196,6 @@ pub spec fn is_weighed(ingredient: Str, base: [Portion]) -> Bool {
   any portion in base { portion.ingredient == ingredient and portion.weight > 0 }
 }
 
-pub type Content = moles.Content
-
 // The base has each name whose weight doesn't round to 0, in order, with that weight rounded once.
 pub spec fn is_rounded_from(
   base: [Portion],
