@@ -1,6 +1,5 @@
 #!/usr/bin/env python3
 """Compares the recipes that $PROGRAM reworks with the best of every choice of ingredients."""
-import os
 import sys
 from collections import Counter
 from fractions import Fraction
@@ -8,15 +7,13 @@ from itertools import combinations
 from pathlib import Path
 
 sys.dont_write_bytecode = True
-from reference import (Glaze, Ingredient, Oxide, Refusal, check_names, expected_lines,
-                       expected_warnings, in_files, make_glaze, moles, outcome, rng, rounded,
-                       run_program, short, total_of, weight_of, with_unknown_names)
+from support.generators import make_glaze, rng, text_of, with_unknown_names
+from support.model import (Glaze, Ingredient, Oxide, Refusal, check_names, check_recipe,
+                           expected_lines, expected_warnings, flux_of, moles, rounded, short,
+                           total_of, weight_of)
+from support.runners import outcome, run_program, run_rework, timed_rework
 
 LARGEST_WEIGHT = Fraction(2**63 - 1, 10**9)
-
-
-def flux_of(glaze, portions):
-    return sum(count for oxide, count in moles(glaze, portions).items() if glaze.oxides[oxide].is_flux)
 
 
 def formula_of(glaze, portions):
@@ -154,15 +151,6 @@ def expected_outcome(glaze, names, base, additions, places):
     return 0, "".join(line + "\n" for line in lines), "".join(line + "\n" for line in warnings)
 
 
-def text_of(glaze):
-    return "\n".join(line for lines in in_files(glaze) for line in lines)
-
-
-def run_rework(glaze, without, with_, places):
-    options = [f"--without={name}" for name in without] + [f"--with={name}" for name in with_]
-    return run_program(["--places", str(places), *options], input=text_of(glaze))
-
-
 def check_read_back(glaze, base, additions, printed, places):
     lines = text_of(glaze._replace(base=[], additions=[])).splitlines()
     Path("materials").write_text("\n".join(line for line in lines if line != "[base]"))
@@ -177,7 +165,7 @@ def check(glaze, without, with_, places, subsets=every_subset):
     run = run_rework(glaze, without, with_, places)
     context = f"{str(glaze)[:3000]}\n{without} {with_}\n{run.stdout[:2000]}\n{run.stderr[:2000]}"
     try:
-        expected_lines(glaze, places)
+        check_recipe(glaze)
         names = listed(glaze, without, with_)
         weights, is_tied = best_weights(glaze, names, subsets(names))
         base = rounded_base(glaze, names, weights, places)
@@ -245,12 +233,11 @@ def check_largest(heaviest_oxide, base_count, unused_oxides=0):
     names = list(ingredients)
     base = [(names[i % 17], long_number(100)) for i in range(base_count)]
     glaze = Glaze(oxides, ingredients, base, [])
-    start = os.times().children_user
-    printed = run_rework(glaze, names[:1], names[1:], 9).stdout
-    assert os.times().children_user - start < 5, "it should take a few seconds at most"
+    run, seconds = timed_rework(glaze, names[:1], names[1:], 9)
+    assert seconds < 5, "it should take a few seconds at most"
 
     # There are too many subsets to try. But if the printed one isn't best, one more would improve it.
-    chosen = [name for name in names if f"\n{name} = " in printed]
+    chosen = [name for name in names if f"\n{name} = " in run.stdout]
     subsets = [chosen] + [chosen + [name] for name in names[1:] if name not in chosen]
     assert check(glaze, names[:1], names[1:], 9, lambda _: subsets) in ["reworked", "tied"]
     assert check(glaze, [], names, 9) == "too many"

@@ -1,10 +1,11 @@
 #!/usr/bin/env python3
 """Times swaps of 16 ingredients that are built to be hard, with their names in several orders."""
-import os
 import sys
 
 sys.dont_write_bytecode = True
-from reference import Glaze, Ingredient, Oxide, in_files, rng, run_program
+from support.generators import rng
+from support.model import Glaze, Ingredient, Oxide
+from support.runners import timed_rework
 
 NAMES = [f"F{i}" for i in range(16)]
 
@@ -28,14 +29,11 @@ def staircase():
     return Glaze(oxides, ingredients, [("Lime", "100")], [])
 
 
-def timed_swap(glaze, names):
+def check_swap(glaze, names):
     """Returns the lines that are printed, in no particular order."""
-    text = "\n".join(line for lines in in_files(glaze) for line in lines)
-    start = os.times().children_user
-    run = run_program(["--without=Lime", *(f"--with={name}" for name in names)], input=text)
-    seconds = os.times().children_user - start
-    assert run.returncode == 0, f"{names}\n{text}\n{run.stderr}"
-    assert seconds < 3, f"it took {seconds:.1f} s, and should take a few at most: {names}\n{text}"
+    run, seconds = timed_rework(glaze, ["Lime"], names, 3)
+    assert run.returncode == 0, f"{names}\n{glaze}\n{run.stderr}"
+    assert seconds < 3, f"it took {seconds:.1f} s, and should take a few at most: {names}\n{glaze}"
     return set(run.stdout.splitlines())
 
 
@@ -44,5 +42,5 @@ for _ in range(25):
     orders = [NAMES, NAMES[::-1], rng.sample(NAMES, 16), rng.sample(NAMES, 16)]
 
     # None of these is a mix of the others, so there's no tie for the order to settle.
-    first, *others = [timed_swap(glaze, names) for names in orders]
+    first, *others = [check_swap(glaze, names) for names in orders]
     assert all(lines == first for lines in others), glaze
