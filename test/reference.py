@@ -74,16 +74,36 @@ def small_glaze():
     return make_glaze(rng.randint(1, 8), rng.randint(1, 5), rng.randint(0, 8), rng.randint(0, 3))
 
 
-if __name__ == "__main__":
+def main():
     converted = sum(check(small_glaze(), rng.randint(0, 18)) == "converted" for _ in range(300))
     assert 100 < converted < 280, f"{converted} of 300 converted, so one outcome is hardly tried"
 
     # A short base often leaves an unknown name for the additions alone.
     outcomes = Counter(check(with_unknown_names(make_glaze(4, 5, 2, 3)), 3) for _ in range(900))
-    assert len(outcomes) == 6 and min(outcomes.values()) >= 5, f"an outcome is hardly tried: {outcomes}"
+    assert outcomes.keys() == {
+        "converted",
+        "no flux",
+        "unknown ingredient in the base",
+        "unknown oxide in the base",
+        "unknown ingredient in the additions",
+        "unknown oxide in the additions",
+    }, outcomes
+    assert min(outcomes.values()) >= 5, f"an outcome is hardly tried: {outcomes}"
 
+    # If the recipe uses an analysis that has a line under a lost title, that's an unknown oxide.
     outcomes = Counter(check(with_lost_titles(make_glaze(4, 5, 2, 1)), 3) for _ in range(200))
-    assert len(outcomes) == 5 and outcomes["lost title"] >= 20, f"an outcome is hardly tried: {outcomes}"
+    assert outcomes.keys() == {
+        "converted",
+        "no flux",
+        "unknown oxide in the base",
+        "unknown oxide in the additions",
+        "lost title",
+    }, outcomes
+    assert outcomes["lost title"] >= 20, f"a lost title is hardly tried: {outcomes}"
 
     # Far more than any studio has.
     assert check(make_glaze(200, 5000, 20_000, 200), 18) == "converted"
+
+
+if __name__ == "__main__":
+    main()

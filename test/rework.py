@@ -201,21 +201,40 @@ def glaze_with_ties():
     return Glaze(oxides, ingredients, base, [("Frit 0", quantity) for quantity in added])
 
 
-outcomes = Counter()
-for _ in range(250):
-    glaze = glaze_with_ties()
-    outcomes[check_any_swap(glaze, list(glaze.ingredients))] += 1
-    glaze = make_glaze(rng.randint(1, 6), 6, rng.randint(1, 4), rng.randint(0, 2))
-    names = list(glaze.ingredients)
-    outcomes[check_any_swap(glaze, names)] += 1
-    glaze = make_glaze(3, 6, 2, 1)
-    outcomes[check_any_swap(with_unknown_names(glaze), list(glaze.ingredients))] += 1
+def check_drawn_swaps():
+    outcomes = Counter()
+    for _ in range(250):
+        glaze = glaze_with_ties()
+        outcomes[check_any_swap(glaze, list(glaze.ingredients))] += 1
+        glaze = make_glaze(rng.randint(1, 6), 6, rng.randint(1, 4), rng.randint(0, 2))
+        names = list(glaze.ingredients)
+        outcomes[check_any_swap(glaze, names)] += 1
+        glaze = make_glaze(3, 6, 2, 1)
+        outcomes[check_any_swap(with_unknown_names(glaze), list(glaze.ingredients))] += 1
 
-# An unknown name is seldom left for the additions or the list alone, unless the base is one line.
-for _ in range(400):
-    glaze = make_glaze(3, 6, 1, 1)
-    outcomes[check_any_swap(with_unknown_names(glaze), list(glaze.ingredients))] += 1
-assert len(outcomes) == 15 and outcomes["tied"] >= 50, f"an outcome is hardly tried: {outcomes}"
+    # An unknown name is seldom left for the additions or the list alone, unless the base is one line.
+    for _ in range(400):
+        glaze = make_glaze(3, 6, 1, 1)
+        outcomes[check_any_swap(with_unknown_names(glaze), list(glaze.ingredients))] += 1
+
+    assert outcomes.keys() == {
+        "reworked",
+        "tied",
+        "no flux",
+        "unknown ingredient in the base",
+        "unknown oxide in the base",
+        "unknown ingredient in the additions",
+        "unknown oxide in the additions",
+        "not in the base",
+        "out and in",
+        "unknown ingredient in the list",
+        "unknown oxide in the list",
+        "no flux listed",
+        "rounded away",
+        "too heavy",
+        "weight not kept",
+    }, outcomes
+    assert outcomes["tied"] >= 50, f"ties are hardly tried: {outcomes}"
 
 
 def long_number(most):
@@ -243,7 +262,13 @@ def check_largest(heaviest_oxide, base_count, unused_oxides=0):
     assert check(glaze, [], names, 9) == "too many"
 
 
-check_largest(300, 1)
-check_largest(300, 2000)
-check_largest(9 * 10**9, 17)
-check_largest(300, 17, unused_oxides=300)
+def main():
+    check_drawn_swaps()
+    check_largest(300, 1)
+    check_largest(300, 2000)
+    check_largest(9 * 10**9, 17)
+    check_largest(300, 17, unused_oxides=300)
+
+
+if __name__ == "__main__":
+    main()

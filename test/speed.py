@@ -37,10 +37,15 @@ def check_swap(glaze, names):
     return set(run.stdout.splitlines())
 
 
-for _ in range(25):
-    glaze = staircase()
-    orders = [NAMES, NAMES[::-1], rng.sample(NAMES, 16), rng.sample(NAMES, 16)]
+def main():
+    for _ in range(25):
+        glaze = staircase()
+        orders = [NAMES, NAMES[::-1], rng.sample(NAMES, 16), rng.sample(NAMES, 16)]
 
-    # None of these is a mix of the others, so there's no tie for the order to settle.
-    first, *others = [check_swap(glaze, names) for names in orders]
-    assert all(lines == first for lines in others), glaze
+        # None of these is a mix of the others, so there's no tie for the order to settle.
+        first, *others = [check_swap(glaze, names) for names in orders]
+        assert all(lines == first for lines in others), glaze
+
+
+if __name__ == "__main__":
+    main()
