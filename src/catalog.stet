@@ -30,8 +30,9 @@ const whole: Percent = 100
 internal fn short_text(number: Number) -> Text { number.text().without_trailing_zeros() }
 
 // Puts items about oxides in the order that potters list them: the fluxes, and then the others.
-internal fn fluxes_first<T: Copy>(items: [T], is_flux: pure fn(T) -> Bool) -> List<T> {
-  items.filter(item => is_flux(item)) + items.filter(item => not is_flux(item))
+internal fn fluxes_first<T: Owned>(take items: List<T>, is_flux: pure fn(T) -> Bool) -> List<T> {
+  items.sort_by(item => not is_flux(item))
+  items
 }
 
 // The weight of an oxide that `weight` of a raw ingredient leaves after firing. It's the product
