@@ -4,7 +4,9 @@
 // slope, products·x - pulls. At the answer no slope is negative, and one is 0 wherever its unknown
 // isn't. The method starts from x = 0, and keeps raising the unknown whose slope is most negative.
 // Each time, it ends at the best x for the unknowns that are in use, which is better than the last.
-// That keeps the search short in practice. README.md says what's known of its worst case.
+// That keeps the search short in practice: 16 ingredients that were tuned to be hard took under 100
+// steps. The only sure limit is that it never settles on the same set of unknowns twice, and 16
+// have 65,536 such sets. More oxides make the numbers longer, and so each step slower.
 import big { Integer, Nat }
 
 // One equation for each unknown. The columns are the right-hand side, the slopes from last to
