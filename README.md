@@ -254,13 +254,13 @@ These are proved of the answer:
 - Additions never shift the base's formula.
 - A percentage weighs exactly that share of the base's total, and gives just the same moles as that
   weight. Multiplying every base weight by the same number never changes those moles.
-- A `Fraction` is written as its exact value, rounded once, with a half going up. Its `equals` says
-  whether two values are exactly the same.
+- A `Fraction`'s `to_fixed` writes its exact value, rounded once, with a half going up. Its `equals`
+  says whether two values are exactly the same.
 
 These are proved of refusals and warnings:
-- Once it's been read, a recipe is refused for just three things: a base that leaves no flux, the use
-  of an ingredient or an oxide that isn't in the catalog, and a lost title. That last means that some
-  analysis lists an ingredient's name that has no molar mass.
+- Once it's been read, a recipe is refused if its base leaves no flux, if it uses an ingredient or an
+  oxide that isn't in the catalog, or if there's a lost title. It's never refused otherwise. Here a
+  lost title means that some analysis lists an ingredient's name that has no molar mass.
 - The reason is true. A name that it calls unknown is used by the recipe and missing from the catalog,
   and a lost title comes with such a line.
 - A lack of flux is blamed only if the whole base is known, an addition only if nothing is wrong with
