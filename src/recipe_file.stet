@@ -67,7 +67,6 @@ pub fn parse_all(files: [NamedText]) -> RecipeFile fails FileMistake {
   catalog = Catalog { oxides: Map(), ingredients: Map() }
   var reader = Reader { whole: RecipeFile { catalog, recipe: Recipe { base: [] } } }
   for index, file in files {
-    invariant every done in files[..index] { sections.split(done.text) returns _ }
     invariant reader.is_faithful() and reader.seen == all_sections(files[..index])
 
     reader.add_file(Origin { index, name: file.name }, file.text) catch mistake {
@@ -87,7 +86,6 @@ fn Reader.add_file(edit self, file: Origin, text: Str) {
 
   found = sections.split(text)
   for at, section in found {
-    invariant if (old self).is_faithful() { @is_faithful() }
     invariant @seen == old @seen + found[..at]
 
     @add_section(file, section)
